@@ -1,0 +1,1 @@
+# files: directory/release_schedule.py
