@@ -1,0 +1,19 @@
+// What was known of a show's releases on one day. Both versions predict from a History and nothing
+// else, so its claims are what keeps later episodes out of a prediction.
+import ./calendar { Day }
+
+pub type History { pub readonly today: Day, pub readonly days: List<Day> }
+  claim every day in @days { day <= @today }
+  // The days are in order, and each is there once, however many episodes it had.
+  claim every i in 1..@days.size { @days[i - 1] < @days[i] }
+
+// `posted` has the day of each episode, in any order.
+pub fn History.new(posted: [Day], today: Day) -> History {
+  claim result.today == today
+  claim every day: Day { result.days.has(day) == (posted.has(day) and day <= today) }
+
+  var days = posted.filter(day => day <= today)
+  days.sort()
+  days.dedup()
+  History { today, days }
+}

@@ -1,0 +1,5 @@
+expect History([], 5).days == []
+
+test "episodes on one day are one release day, and later ones are left out" {
+  expect History([9, 3, 10, 3, -2, 9, 3], 9).days == [-2, 3, 9]
+}
