@@ -1,0 +1,62 @@
+import ./calendar { day }
+
+const header = "show,published,title\n"
+
+test "rows are grouped by show, and columns are found by name" {
+  shows = parse("""
+    title,type,show,published,length
+    "One, two",full,Tides,2026-01-12,31
+    Pilot,, Birds ,2026-01-06,20
+    ,trailer,Tides,2026-01-05,1
+    """)
+
+  expect shows == [
+    Show { name: "Birds", episodes: [Episode { day: day("2026-01-06"), title: "Pilot" }] },
+    Show {
+      name: "Tides",
+      episodes: [
+        Episode { day: day("2026-01-12"), title: "One, two", episode_type: "full" },
+        Episode { day: day("2026-01-05"), title: "", episode_type: "trailer" },
+      ],
+    },
+  ]
+}
+
+test "an episode's day is the publisher's, whatever the day in UTC" {
+  time_of_day = each("", "T23:30:00-08:00", "T00:15:00+13:00", "T12:00:00.5Z")
+  expect published_day("2026-01-05{time_of_day}") == day("2026-01-05")
+}
+
+test "a bad date is refused with its line" {
+  published = each("Monday", "2026-02-30", "2026-1-5", "2026-01-05T25:00:00Z", "2026-01-05x")
+  expect parse("{header}A,2026-01-05,One\nA,{published},Two\n") fails BadRow { line: 3, .. }
+}
+
+expect parse(header) == []
+expect parse("") fails BadRow { line: 1, .. }
+expect parse("show,title\n") fails BadRow { line: 1, problem: "no column is named published" }
+expect parse("{header} ,2026-01-05,One\n") fails BadRow { line: 2, .. }
+expect parse("{header}A,2026-01-05\n") fails csv.ParseError { line: 2, .. }
+
+test "a history leaves out trailers, and the filter never sees a later episode" {
+  show = Show {
+    name: "Tides",
+    episodes: [
+      Episode { day: 1, title: "Coming soon" },
+      Episode { day: 8, title: "Trailer" },
+      Episode { day: 8, title: "One" },
+      Episode { day: 15, title: "Two", episode_type: "trailer" },
+      Episode { day: 22, title: "Three" },
+    ],
+  }
+
+  expect show.history(21).days == [8]
+  expect OldVersion.is_trailer.calls.all(call => call.args.title != "Three")
+}
+
+test "damaged input is read or refused, and never panics" (position: u16, new_byte: u8?) {
+  var input = copy "show,published,title,type\nA,2026-01-05T06:00:00Z,\"é, b\",full\n".bytes
+  index = Int(position) % input.size
+  if new_byte is some(byte) { input[index] = byte } else { input.truncate(index) }
+  _ = parse(input.utf8_lossy()) catch _ { [] }
+}
