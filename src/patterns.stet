@@ -1,0 +1,78 @@
+// The schedules that a show can keep. A day on which a pattern calls for an episode is a slot.
+import time
+import ./calendar { Day, Weekday }
+
+pub type Weekdays = List<Weekday> where it.size > 0
+
+pub table WeekOfMonth | title: Str {
+  first               | "first"
+  second              | "second"
+  third               | "third"
+  fourth              | "fourth"
+  last                | "last"
+}
+
+pub type Pattern =
+  | weekly(Weekdays)
+  | fortnightly(Day)           // This holds any one of its slots.
+  | monthly_on_date(time.Day)  // A month that's too short uses its last day.
+  | monthly_on_weekday(WeekOfMonth, Weekday)
+
+pub fn Pattern.has_slot(self, day: Day) -> Bool {
+  match self {
+    :weekly(weekdays) => weekdays.has(calendar.weekday(day))
+    :fortnightly(slot) => (day - slot) % 14 == 0
+    :monthly_on_date(number) => calendar.date(day).day == min(number, month_length(day))
+    :monthly_on_weekday(week, weekday) => calendar.weekday(day) == weekday and week.has(day)
+  }
+}
+
+fn month_length(day: Day) -> Int {
+  date = calendar.date(day)
+  time.days_in_month(date.year, date.month)
+}
+
+pub fn WeekOfMonth.has(self, day: Day) -> Bool {
+  number = calendar.date(day).day
+  if self is :last { number + 7 > month_length(day) } else { (number - 1) / 7 == Int(self) }
+}
+
+// Returns none if the calendar ends first.
+pub fn Pattern.slot_after(self, day: Day) -> Day? {
+  claim if result is some(slot) { slot > day and @has_slot(slot) }
+  claim every skipped: Day {
+    if day < skipped and @has_slot(skipped) { result is some(slot) and slot <= skipped }
+  }
+
+  for later in day + 1..calendar.last_day + 1 {
+    if @has_slot(later) { return later }
+  }
+
+  none
+}
+
+pub fn Pattern.label(self) -> Text {
+  match self {
+    :weekly(weekdays) => weekly_label(weekdays)
+    :fortnightly(slot) => "Every other {calendar.weekday(slot).title}"
+    :monthly_on_date(31) => "Last day of the month"
+    :monthly_on_date(number) => "Monthly on the {number}{ordinal_suffix(number)}"
+    :monthly_on_weekday(week, weekday) => "Monthly on the {week.title} {weekday.title}"
+  }
+}
+
+fn weekly_label(weekdays: Weekdays) -> Text {
+  if weekdays.size == 7 { return "Daily" }
+  if weekdays == [:monday, :tuesday, :wednesday, :thursday, :friday] { return "Every weekday" }
+
+  names = weekdays.map(weekday => "{weekday.title}s")
+  if names.size == 1 { return "Weekly on {names[0]}" }
+  "{names[..names.size - 1].join(", ")} and {names[names.size - 1]}"
+}
+
+table ordinal_suffix(number: time.Day) -> Str {
+  1 or 21 or 31 => "st"
+  2 or 22       => "nd"
+  3 or 23       => "rd"
+  else          => "th"
+}
