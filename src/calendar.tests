@@ -9,3 +9,7 @@ expect day("9999-12-31") == last_day
 test "weekdays agree with the standard library's" (number: Day) {
   expect Int(weekday(number)) + 1 == date(number).weekday()
 }
+
+pub fn series(first: Str, count: Size, gap: Int = 7) -> List<Day> {
+  List.filled_by(count, index => day(first) + index * gap)
+}

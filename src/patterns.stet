@@ -51,6 +51,21 @@ pub fn Pattern.slot_after(self, day: Day) -> Day? {
   none
 }
 
+// A gap of this many days or more ends a season.
+pub fn Pattern.shortest_break(self) -> Size {
+  match self {
+    :weekly(weekdays) => if weekdays.size == 1 { 28 } else { 14 }
+    :fortnightly(_) => 42
+    :monthly_on_date(_) | :monthly_on_weekday(_, _) => 80  // Two months were skipped.
+  }
+}
+
+// Returns a pattern with every day that another season could use, since a fortnightly show may
+// come back from a break in either week.
+pub fn Pattern.in_any_season(self) -> Pattern {
+  if self is :fortnightly(slot) { :weekly([calendar.weekday(slot)]) } else { self }
+}
+
 pub fn Pattern.label(self) -> Text {
   match self {
     :weekly(weekdays) => weekly_label(weekdays)

@@ -1,0 +1,112 @@
+// Finds the pattern that a show's latest release days keep to, if there is one.
+import ./calendar { Day, Weekday }
+import ./patterns { Pattern, WeekOfMonth, Weekdays }
+import ./seasons
+
+const min_release_days = 6
+const min_span_days = 21
+
+// How many of the latest release days to fit. The longest window rides out a few odd weeks, and
+// the shorter ones find a schedule that has changed.
+const windows: [Size; 3] = [24, 12, 6]
+
+// A pattern is dropped once this many releases in a row have missed it.
+const strays_to_drop = 3
+
+// `days` is in order, with no repeats, here and below.
+pub fn find_pattern(days: [Day]) -> Pattern? {
+  for size in windows {
+    window = days.last_items(size)
+    if not is_enough_evidence(window) { continue }
+
+    fits = candidates(window).map(pattern => measure(pattern, window))
+    best = fits.filter(fit => fit.is_convincing(window)).max_by(fit => fit.accuracy())
+    if best is some(fit) { return fit.pattern }
+  }
+
+  none
+}
+
+pub fn is_enough_evidence(days: [Day]) -> Bool {
+  days.size >= min_release_days and days[days.size - 1] - days[0] >= min_span_days
+}
+
+fn candidates(days: [Day]) -> List<Pattern> {
+  var found = List<Pattern>()
+  if usual_weekdays(days) is some(weekdays) { found.push(:weekly(weekdays)) }
+
+  // Only patterns that one of these days is on can last, so no others need trying.
+  for day in reverse days.last_items(strays_to_drop) {
+    found.push(:fortnightly(day))
+    found.push_unique(:monthly_on_date(calendar.date(day).day))
+    for week in WeekOfMonth.all {
+      if week.has(day) {
+        found.push_unique(:monthly_on_weekday(week, calendar.weekday(day)))
+      }
+    }
+  }
+
+  found
+}
+
+// Returns the weekdays that were used more than once, and at least half as often as the commonest.
+fn usual_weekdays(days: [Day]) -> Weekdays? {
+  uses = Weekday.all.map(weekday => days.count(day => calendar.weekday(day) == weekday))
+  most = try uses.max()
+  Weekdays.of(Weekday.all.filter(weekday => uses[Int(weekday)] >= max(2, most.ceil_div(2))))
+}
+
+data Fit {
+  pattern: Pattern,
+  kept: Int = 0,    // release days on a slot
+  strays: Int = 0,  // other release days
+  missed: Int = 0,  // slots with no release
+}
+
+// A break counts as one missed slot however long it is, so a summer off costs a weekly show little.
+// It can't be free, or a monthly show would pass for a weekly one with very short seasons.
+fn measure(pattern: Pattern, days: [Day]) -> Fit {
+  all_seasons = seasons.split(days, pattern)
+  var fit = Fit { pattern, missed: all_seasons.size - 1 }
+  for index, season in all_seasons {
+    is_latest = index == all_seasons.size - 1
+    followed = if is_latest { pattern } else { realigned(pattern, season) }
+    kept = count_on_slots(followed, season)
+    fit.kept += kept
+    fit.strays += season.size - kept
+    for i in 1..season.size {
+      fit.missed += missed_between(followed, season[i - 1], season[i])
+    }
+  }
+
+  fit
+}
+
+fn count_on_slots(pattern: Pattern, days: [Day]) -> Int { days.count(day => pattern.has_slot(day)) }
+
+// An earlier season of a fortnightly show may have used the other week.
+fn realigned(pattern: Pattern, season: [Day]) -> Pattern {
+  :fortnightly(slot) = pattern else return pattern
+  other = Pattern.fortnightly((slot + 7).floor_mod(14))
+  if count_on_slots(other, season) > count_on_slots(pattern, season) { other } else { pattern }
+}
+
+// One gap counts for two slots at most, so that a week's holiday doesn't sink a daily show.
+fn missed_between(pattern: Pattern, release: Day, next_release: Day) -> Int {
+  var missed = 0
+  for day in release + 1..next_release {
+    if pattern.has_slot(day) { missed += 1 }
+  }
+
+  min(missed, 2)
+}
+
+// Three quarters of the releases have to be on a slot, and three quarters of the slots filled.
+fn Fit.is_convincing(self, days: [Day]) -> Bool {
+  count_on_slots(@pattern.in_any_season(), days) >= min_release_days
+    and count_on_slots(@pattern, days.last_items(strays_to_drop)) > 0
+    and @kept >= 3 * @strays
+    and @kept >= 3 * @missed
+}
+
+fn Fit.accuracy(self) -> F64 { F64(@kept) / F64(@kept + @strays + @missed) }
