@@ -51,6 +51,19 @@ pub fn Pattern.slot_after(self, day: Day) -> Day? {
   none
 }
 
+// Prefers the later of two that are as near, and returns none if the calendar ends first.
+pub fn Pattern.slot_near(self, estimate: Int) -> Day? {
+  claim if result is some(slot) { @has_slot(slot) }
+
+  day = try Day.of(estimate)
+  later = try @slot_after(day)
+  for distance in 0..later - day {
+    if Day.of(day - distance) is some(earlier) and @has_slot(earlier) { return earlier }
+  }
+
+  later
+}
+
 // A gap of this many days or more ends a season.
 pub fn Pattern.shortest_break(self) -> Size {
   match self {

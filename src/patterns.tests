@@ -36,6 +36,12 @@ test "every pattern has a slot within five weeks" (pattern: Pattern, start: Day)
 
 expect Pattern.weekly([:monday]).slot_after(day("9999-12-27")) is none
 
+test "the nearest slot may be on either side" {
+  mondays = Pattern.weekly([:monday])
+  expect mondays.slot_near(day("2026-01-12") + each(-3..4)) == day("2026-01-12")
+  expect mondays.slot_near(calendar.last_day + 1) is none
+}
+
 test "labels" {
   expect Pattern.weekly([:monday]).label() == "Weekly on Mondays"
   expect Pattern.weekly([:monday, :wednesday, :friday]).label() == "Mondays, Wednesdays and Fridays"

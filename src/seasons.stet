@@ -15,3 +15,64 @@ pub fn split(days: [Day], pattern: Pattern) -> List<Season> {
 
   seasons
 }
+
+// A season that runs for longer than this has shown that the show no longer takes regular breaks.
+const longest_season_days = 365
+
+// Two seasons, or two breaks, are alike if their lengths differ by no more than this.
+const tolerance_days = 7
+
+const min_season_releases = 3
+
+data Span { first: Day, last: Day, releases: Size }
+
+fn Span.length(self) -> Int { @last - @first }
+
+fn are_alike(length: Int, other: Int) -> Bool { (length - other).abs() <= tolerance_days }
+
+// What a show's seasons say about where it is now.
+pub data Outlook { has_seasons: Bool, is_on_break: Bool, back_on: Day? }
+
+// `pattern` has to fit the latest of `days`.
+pub fn outlook(days: [Day], pattern: Pattern, today: Day) -> Outlook {
+  claim if result.back_on is some(day) {
+    result.is_on_break and day > today and pattern.in_any_season().has_slot(day)
+  }
+
+  spans = split(days, pattern).filter(season => not is_bonus(season, pattern)).map(span)
+  current = spans.last() else panic("a season has a day on the pattern")
+  has_gone_quiet = today - current.last >= pattern.shortest_break()
+  without_seasons = Outlook { has_seasons: false, is_on_break: has_gone_quiet, back_on: none }
+
+  [earlier, previous, _] = spans.last_items(3) else return without_seasons
+  if min(earlier.releases, previous.releases) < min_season_releases { return without_seasons }
+  if current.length() > longest_season_days { return without_seasons }
+
+  is_regular = are_alike(earlier.length(), previous.length())
+    and are_alike(previous.first - earlier.last, current.first - previous.last)
+  ended_as_usual = is_regular
+    and (is_at_finale(current, previous, pattern)
+      or (has_gone_quiet and are_alike(current.length(), previous.length())))
+  if not ended_as_usual { return Outlook { ..without_seasons, has_seasons: true } }
+
+  cycle = current.first - previous.first
+  premiere = pattern.in_any_season().slot_near(current.first + cycle)
+  back_on = if premiere is some(day) and day > today { premiere } else { none }
+  Outlook { has_seasons: true, is_on_break: true, back_on }
+}
+
+// A lone episode in the middle of a break doesn't start a season, unless it's on the usual day.
+fn is_bonus(season: Season, pattern: Pattern) -> Bool {
+  season.size == 1 and not pattern.in_any_season().has_slot(season[0])
+}
+
+fn span(season: Season) -> Span {
+  Span { first: season[0], last: season[season.size - 1], releases: season.size }
+}
+
+// Returns whether the current season has run as long as the previous one, and not a slot longer.
+fn is_at_finale(current: Span, previous: Span, pattern: Pattern) -> Bool {
+  pattern.slot_near(current.first + previous.length()) is some(finale)
+    and pattern.slot_after(finale) is some(following)
+    and finale <= current.last < following
+}

@@ -1,3 +1,5 @@
+import ./calendar { day, series }
+
 expect split([], :weekly([:thursday])) == []
 
 test "what counts as a break depends on the pattern" {
@@ -10,4 +12,61 @@ test "what counts as a break depends on the pattern" {
 
 test "every day is in one season" (days: List<Day>, pattern: Pattern) {
   expect split(days, pattern).flat_map(season => season) == days
+}
+
+const mondays = Pattern.weekly([:monday])
+const running = Outlook { has_seasons: true, is_on_break: false, back_on: none }
+const resting = Outlook { ..running, is_on_break: true }
+
+// Two seasons of eight Mondays and then a third, which start 26 weeks apart.
+fn three_seasons(latest_size: Size) -> List<Day> {
+  series("2025-01-06", 8) + series("2025-07-07", 8) + series("2026-01-05", latest_size)
+}
+
+test "a weekly show is on a break after four quiet weeks" {
+  days = series("2026-01-05", 8)
+  expect outlook(days, mondays, day("2026-03-22")) == Outlook { ..running, has_seasons: false }
+  expect outlook(days, mondays, day("2026-03-23")) == Outlook { ..resting, has_seasons: false }
+}
+
+test "one earlier break isn't enough to expect another" {
+  days = series("2025-07-07", 8) + series("2026-01-05", 8)
+  expect outlook(days, mondays, day("2026-02-23")) == Outlook { ..running, has_seasons: false }
+}
+
+test "two alike seasons foretell the finale and the return" {
+  expect outlook(three_seasons(7), mondays, day("2026-02-16")) == running
+  expect outlook(three_seasons(8), mondays, day(each("2026-02-23", "2026-07-05")))
+    == Outlook { ..resting, back_on: day("2026-07-06") }
+}
+
+test "a return that didn't happen is no longer promised" {
+  expect outlook(three_seasons(8), mondays, day("2026-07-06")) == resting
+}
+
+test "a season that outruns the last one goes on" {
+  expect outlook(three_seasons(9), mondays, day("2026-03-02")) == running
+}
+
+test "a season of another length gets a return date only if it's within a week" {
+  today = day("2026-05-01")
+  expect outlook(three_seasons(each(7, 9)), mondays, today).back_on == day("2026-07-06")
+  expect outlook(three_seasons(each(6, 10)), mondays, today) == resting
+}
+
+test "uneven seasons or breaks foretell nothing" {
+  first = each(series("2025-01-06", 10), series("2024-11-04", 8))
+  days = first + series("2025-07-07", 8) + series("2026-01-05", 8)
+  expect outlook(days, mondays, day("2026-02-23")) == running
+  expect outlook(days, mondays, day("2026-05-01")) == resting
+}
+
+test "a bonus episode doesn't end a break" {
+  bonus = day("2026-04-30")
+  expect outlook(three_seasons(8) + [bonus], mondays, bonus).back_on == day("2026-07-06")
+}
+
+test "a show that has run for over a year no longer has seasons" {
+  expect outlook(three_seasons(53), mondays, day("2027-01-11")).has_seasons
+  expect not outlook(three_seasons(54), mondays, day("2027-01-11")).has_seasons
 }
