@@ -1,0 +1,50 @@
+// The labeling that replaces the average gap.
+import ./calendar { Day }
+import ./fitting
+import ./history { History }
+import ./patterns { Pattern }
+import ./seasons
+
+const longest_quiet_days = 365
+
+pub type Forecast = too_little_evidence | inactive | irregular | scheduled(Schedule)
+
+pub data Schedule { pattern: Pattern, has_seasons: Bool, is_on_break: Bool, next_day: Day? }
+
+pub fn forecast(history: History) -> Forecast {
+  if not fitting.is_enough_evidence(history.days) { return :too_little_evidence }
+  if history.today - history.days[history.days.size - 1] > longest_quiet_days { return :inactive }
+  pattern = fitting.find_pattern(history.days) else return :irregular
+
+  outlook = seasons.outlook(history.days, pattern, history.today)
+  :scheduled(Schedule {
+    pattern,
+    has_seasons: outlook.has_seasons,
+    is_on_break: outlook.is_on_break,
+    next_day: if outlook.is_on_break { outlook.back_on } else { pattern.slot_after(history.today) },
+  })
+}
+
+pub fn Forecast.next_day(self) -> Day? {
+  if self is :scheduled(schedule) { schedule.next_day } else { none }
+}
+
+pub fn Forecast.label(self) -> Text {
+  match self {
+    :too_little_evidence => "Too few releases"
+    :inactive => "Inactive"
+    :irregular => "No steady schedule"
+    :scheduled(schedule) => schedule.label()
+  }
+}
+
+fn Schedule.label(self) -> Text {
+  suffix = match (@has_seasons, @is_on_break) {
+    (false, false) => ""
+    (false, true) => ", on a break"
+    (true, false) => ", in season"
+    (true, true) => ", between seasons"
+  }
+
+  "{@pattern.label()}{suffix}"
+}

@@ -1,0 +1,75 @@
+import random
+import ./calendar { day, series }
+import ./fitting { slots }
+
+fn summary(days: [Day], today: Str) -> Text {
+  found = forecast(History(days, day(today)))
+  next_day = found.next_day() else return found.label()
+  "{found.label()}: {calendar.date(next_day)}"
+}
+
+test "a weekly show, through its summer off" {
+  days = series("2026-01-05", 26) + series("2026-09-07", 10)
+  expect summary(days, "2026-02-08") == "Too few releases"
+  expect summary(days, "2026-02-09") == "Weekly on Mondays: 2026-02-16"
+  expect summary(days, "2026-08-01") == "Weekly on Mondays, on a break"
+  expect summary(days, "2026-09-07") == "Weekly on Mondays: 2026-09-14"
+  expect summary(days, "2027-11-09") == "Weekly on Mondays, on a break"
+  expect summary(days, "2027-11-10") == "Inactive"
+}
+
+test "a fortnightly show whose seasons start in either week" {
+  days = ["2025-01-07", "2025-07-01", "2025-12-23"].flat_map(first => series(first, 6, gap: 14))
+  expect summary(days, "2025-12-23") == "Every other Tuesday, in season: 2026-01-06"
+  expect summary(days, "2026-03-03") == "Every other Tuesday, between seasons: 2026-06-16"
+}
+
+test "a monthly show that skips July and August" {
+  first_fridays = slots(:monthly_on_weekday(:first, :friday), day("2023-08-31"), 48)
+  days = first_fridays.filter(friday => calendar.date(friday).month is not 7 | 8)
+  expect summary(days, "2026-05-20") == "Monthly on the first Friday, in season: 2026-06-05"
+  expect summary(days, "2026-06-05") == "Monthly on the first Friday, between seasons: 2026-09-04"
+}
+
+test "a late episode doesn't move the next one" {
+  days = series("2026-01-05", 10) + [day("2026-03-18")]
+  expect summary(days, "2026-03-18") == "Weekly on Mondays: 2026-03-23"
+}
+
+test "fifty episodes on two days aren't evidence" {
+  days = series("2026-01-05", 25, gap: 0) + series("2026-02-02", 25, gap: 0)
+  expect summary(days, "2026-02-03") == "Too few releases"
+}
+
+test "the calendar's ends" {
+  expect summary(series("0000-01-03", 6), "0000-02-07") == "Weekly on Mondays: 0000-02-14"
+  expect summary(series("9999-11-22", 6), "9999-12-31") == "Weekly on Mondays"
+  expect summary(series("0000-01-03", 6) + [calendar.last_day], "9999-12-31")
+    == "Weekly on Mondays, on a break"
+}
+
+test "shows that release at random are seldom promised a schedule" {
+  var rng = random.new(1), promised = 0
+  longest_gap = each(6, 14, 28, 60)
+  for _ in 0..500 {
+    var days: List<Day> = [0]
+    for i in 0..rng.between(5, 40) { days.push(days[i] + rng.between(1, longest_gap)) }
+    if forecast(History(days, days[days.size - 1])) is :scheduled(_) { promised += 1 }
+  }
+
+  expect promised <= 5
+}
+
+type Count = Int where 12 <= it <= 40
+type Wait = Int where 0 <= it <= 13
+
+test "a show that keeps any pattern exactly is predicted exactly" (
+  pattern: Pattern,
+  start: u16,
+  count: Count,
+  wait: Wait,
+) {
+  days = slots(pattern, start, count * 3)
+  today = days[days.size - 1] + wait
+  expect forecast(History(days, today)).next_day() == pattern.slot_after(today)
+}
