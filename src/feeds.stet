@@ -67,3 +67,8 @@ pub fn Show.history(self, today: Day) -> History {
 
   History(posted, today)
 }
+
+// Until a show posts something, the directory hasn't heard of it.
+pub fn Show.has_posted_by(self, today: Day) -> Bool {
+  @episodes.any(episode => episode.day <= today)
+}

@@ -20,8 +20,8 @@ pub fn find_pattern(days: [Day]) -> Pattern? {
     if not is_enough_evidence(window) { continue }
 
     fits = candidates(window).map(pattern => measure(pattern, window))
-    best = fits.filter(fit => fit.is_convincing(window)).max_by(fit => fit.accuracy())
-    if best is some(fit) { return fit.pattern }
+    convincing = fits.filter(fit => fit.is_convincing(window))
+    if convincing.max_by(fit => fit.accuracy()) is some(best) { return best.pattern }
   }
 
   none
