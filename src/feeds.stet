@@ -1,4 +1,4 @@
-// Reads a directory's feeds from CSV, which has a row for each episode.
+// Reads and writes a directory's feeds as CSV, which has a row for each episode.
 import csv
 import time { Date, Timestamp }
 import ./calendar { Day }
@@ -50,6 +50,23 @@ fn published_day(text: Str) -> Day? {
   date = try Date.parse(text.first_bytes(10))
   if text.size > 10 and time.parse(text) is none { return none }
   date.day_number()
+}
+
+pub fn to_csv(shows: [Show]) -> Text {
+  var writer = csv.Writer.for_programs(',', line_ending: :lf)
+  writer.write_header<Row>()
+  for show in shows {
+    for episode in show.episodes {
+      writer.write_row([
+        show.name,
+        "{calendar.date(episode.day)}",
+        episode.title,
+        episode.episode_type,
+      ])
+    }
+  }
+
+  writer.take_text()
 }
 
 // Returns what was known of the show on that day, without its trailers.

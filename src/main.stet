@@ -1,4 +1,5 @@
 // next-episode labels [FEEDS] [--on DATE]
+// next-episode sample [--seed N]
 import cli
 import glue
 import io
@@ -7,14 +8,20 @@ import time { Date }
 import ./calendar { Day }
 import ./feeds { Show }
 import ./reports
+import ./samples
 
 // Compares a podcast directory's old release schedule labels with new ones.
 type Command =
   | labels(Input)  // print each show's old and new label, and when each expects the next episode
+  | sample(SampleOptions)  // print made-up feeds for 2023 to 2026
 
 data Input {
   file: cli.FileOrDash?,  // CSV with the columns show, published, title and optionally type
   on: Date?,              // ignore episodes after this date, which is otherwise today's in UTC
+}
+
+data SampleOptions {
+  seed: Int = 1,  // chooses which episodes are late, skipped or in two parts
 }
 
 Command is cli.Cli
@@ -36,6 +43,7 @@ fn Input.shows(self) -> List<Show> {
 fn output(command: Command) -> Text {
   match command {
     :labels(input) => reports.labels(input.shows(), input.today())
+    :sample(options) => feeds.to_csv(samples.shows(options.seed))
   }
 }
 

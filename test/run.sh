@@ -33,3 +33,7 @@ expect_text err 'no such file or folder'
 
 expect_exit 0 "$PROGRAM" --help
 expect_text out usage
+
+"$PROGRAM" sample > sample.csv
+expect_exit 0 "$PROGRAM" labels sample.csv --on 2026-09-15
+grep -q '^Summer Tides  *Monthly .*Weekly on Mondays, in season  *2026-09-21$' out

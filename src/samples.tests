@@ -1,0 +1,29 @@
+import ./calendar { day }
+import ./versions
+
+test "the samples read back as they were written" {
+  made_up = shows(each(1, 2))
+  expect feeds.parse(feeds.to_csv(made_up)) == made_up
+}
+
+expect shows(1) != shows(2)
+
+test "the new version gives each sample the label that it was made for" {
+  today = day("2026-09-15")
+  labels = shows(1).map(show => (show.name, versions.predict(show.history(today)).by_new.label))
+  expect labels == [
+    ("All at Once", "Too few releases"),
+    ("Book Club", "Monthly on the first Sunday"),
+    ("Brand New", "Too few releases"),
+    ("Cold Cases", "Weekly on Wednesdays, between seasons"),
+    ("Every Ten Days", "No steady schedule"),
+    ("Kitchen Table", "Tuesdays and Fridays"),
+    ("Long Walks", "Every other Thursday"),
+    ("Morning Brief", "Every weekday"),
+    ("Moving Day", "Weekly on Fridays"),
+    ("Pay Day", "Monthly on the 15th"),
+    ("Signed Off", "Inactive"),
+    ("Summer Tides", "Weekly on Mondays, in season"),
+    ("Whenever", "No steady schedule"),
+  ]
+}
