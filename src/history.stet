@@ -17,3 +17,13 @@ pub fn History.new(posted: [Day], today: Day) -> History {
   days.dedup()
   History { today, days }
 }
+
+// Returns the history as it stood at the end of an earlier day.
+pub fn History.rewound_to(self, earlier: Day) -> History {
+  require earlier <= @today
+
+  claim result.today == earlier
+  claim result.days == @days.filter(day => day <= earlier)
+
+  History { today: earlier, days: @days.filter(day => day <= earlier) }
+}

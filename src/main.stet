@@ -1,4 +1,5 @@
 // next-episode labels [FEEDS] [--on DATE]
+// next-episode score [FEEDS] [--on DATE]
 // next-episode sample [--seed N]
 import cli
 import glue
@@ -13,6 +14,7 @@ import ./samples
 // Compares a podcast directory's old release schedule labels with new ones.
 type Command =
   | labels(Input)  // print each show's old and new label, and when each expects the next episode
+  | score(Input)  // check both versions' past predictions against the episodes that followed
   | sample(SampleOptions)  // print made-up feeds for 2023 to 2026
 
 data Input {
@@ -43,6 +45,7 @@ fn Input.shows(self) -> List<Show> {
 fn output(command: Command) -> Text {
   match command {
     :labels(input) => reports.labels(input.shows(), input.today())
+    :score(input) => reports.scores(input.shows(), input.today())
     :sample(options) => feeds.to_csv(samples.shows(options.seed))
   }
 }

@@ -49,6 +49,23 @@ test "a trailer isn't evidence, and a show isn't listed before it posts" with sc
   })
 }
 
+test "both versions are scored on the same release days" with scenarios {
+  expected = """
+    Show       Asked  Old right  Old wrong  New right  New wrong  Both  Old off  New off
+    Birds          0          0          0          0          0     0        -        -
+    Tides          7          3          2          1          1     2     38.0     31.5
+    All shows      7          3          2          1          1     2     38.0     31.5
+
+    Asked: release days that had a later one to predict. Right: named the very day.
+    Both: times that both versions named a day. Off: the average miss on those, in days.
+
+    """
+
+  with_tool(() => {
+    expect run_command("score feeds.csv --on 2026-09-14") == CommandResult { stdout: expected }
+  })
+}
+
 test "a show's name can't control the terminal" with scenarios {
   with_tool(() => {
     printed =

@@ -1,4 +1,5 @@
 import ./calendar { day }
+import ./scoring
 import ./versions
 
 test "the samples read back as they were written" {
@@ -26,4 +27,12 @@ test "the new version gives each sample the label that it was made for" {
     ("Summer Tides", "Weekly on Mondays, in season"),
     ("Whenever", "No steady schedule"),
   ]
+}
+
+test "over all the samples, the new version is right more often, wrong less often, and nearer" {
+  trials = shows(each(1, 2, 3)).flat_map(show => scoring.replay(show.history(last_day)))
+  total = scoring.score(trials)
+  expect total.new_tally.right > total.old_tally.right
+  expect total.new_tally.wrong * 2 < total.old_tally.wrong
+  expect total.new_days_off < total.old_days_off
 }

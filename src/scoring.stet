@@ -1,0 +1,58 @@
+// Replays a show's history, and checks each version's predictions against what came next.
+import ./calendar { Day }
+import ./history { History }
+import ./versions
+
+pub data Trial { made_on: Day, actual: Day, by_old: Day?, by_new: Day? }
+
+// Asks both versions at the end of each release day but the last, whose answer isn't known yet.
+pub fn replay(history: History) -> List<Trial> {
+  var trials = List<Trial>()
+  for index in 1..history.days.size {
+    made_on = history.days[index - 1]
+    both = versions.predict(history.rewound_to(made_on))
+    trials.push(Trial {
+      made_on,
+      actual: history.days[index],
+      by_old: both.by_old.next_day,
+      by_new: both.by_new.next_day,
+    })
+  }
+
+  trials
+}
+
+// A trial in which a version named no day is neither right nor wrong.
+pub data Tally { right: Int = 0, wrong: Int = 0 }
+
+fn Tally.add(edit self, predicted: Day?, actual: Day) {
+  day = predicted else return
+  if day == actual { @right += 1 } else { @wrong += 1 }
+}
+
+pub data Score {
+  asked: Int,
+  old_tally: Tally = Tally {},
+  new_tally: Tally = Tally {},
+
+  // Distances are added up only where both versions named a day. Otherwise one could look more
+  // accurate by keeping quiet about the hard cases.
+  both_answered: Int = 0,
+  old_days_off: Int = 0,
+  new_days_off: Int = 0,
+}
+
+pub fn score(trials: [Trial]) -> Score {
+  var total = Score { asked: trials.size }
+  for trial in trials {
+    total.old_tally.add(trial.by_old, trial.actual)
+    total.new_tally.add(trial.by_new, trial.actual)
+    if trial.by_old is some(by_old) and trial.by_new is some(by_new) {
+      total.both_answered += 1
+      total.old_days_off += (by_old - trial.actual).abs()
+      total.new_days_off += (by_new - trial.actual).abs()
+    }
+  }
+
+  total
+}
