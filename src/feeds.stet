@@ -76,6 +76,10 @@ pub fn Show.history(self, today: Day) -> History {
     every day in result.days { @episodes.any(episode => episode.day == day) }
   }
 
+  claim before OldVersion.is_trailer(title, _) {
+    @episodes.any(episode => episode.title == title and episode.day <= today)
+  }
+
   var posted = List<Day>()
   for episode in @episodes {
     if episode.day > today { continue }

@@ -23,7 +23,16 @@ pub fn History.rewound_to(self, earlier: Day) -> History {
   require earlier <= @today
 
   claim result.today == earlier
-  claim result.days == @days.filter(day => day <= earlier)
+  claim every day: Day { result.days.has(day) == (@days.has(day) and day <= earlier) }
 
   History { today: earlier, days: @days.filter(day => day <= earlier) }
+}
+
+// Adding or removing later episodes, repeating a day or reordering a feed changes nothing.
+pub proof fn only_the_days_so_far_matter(posted: [Day], other: [Day], today: Day) {
+  require every day: Day {
+    if day <= today { posted.has(day) == other.has(day) }
+  }
+
+  claim History(posted, today) == History(other, today)
 }

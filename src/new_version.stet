@@ -11,7 +11,7 @@ pub type Forecast = too_little_evidence | inactive | irregular | scheduled(Sched
 
 pub data Schedule { pattern: Pattern, has_seasons: Bool, is_on_break: Bool, next_day: Day? }
 
-pub fn forecast(history: History) -> Forecast {
+pub fn forecast(history: History) -> Forecast uses nothing {
   if not fitting.is_enough_evidence(history.days) { return :too_little_evidence }
   if history.today - history.days[history.days.size - 1] > longest_quiet_days { return :inactive }
   pattern = fitting.find_pattern(history.days) else return :irregular

@@ -1,14 +1,37 @@
 // Replays a show's history, and checks each version's predictions against what came next.
 import ./calendar { Day }
 import ./history { History }
+import ./new_version
+import ./old_version { OldVersion }
 import ./versions
 
 pub data Trial { made_on: Day, actual: Day, by_old: Day?, by_new: Day? }
 
 // Asks both versions at the end of each release day but the last, whose answer isn't known yet.
 pub fn replay(history: History) -> List<Trial> {
+  // Every release day but the first is the answer to one trial, made on the release day before it.
+  claim if succeeds { result.size == max(history.days.size - 1, 0) }
+  claim if succeeds {
+    every i, trial in result {
+      trial.made_on == history.days[i] and trial.actual == history.days[i + 1]
+    }
+  }
+
+  // Neither version is told of a release after the day on which its trial is made.
+  claim if succeeds {
+    every trial in result {
+      trial.by_new == new_version.forecast(history.rewound_to(trial.made_on)).next_day()
+    }
+  }
+
+  claim before OldVersion.schedule(days) {
+    every day in days { day <= history.days[OldVersion.schedule.calls.size] }
+  }
+
   var trials = List<Trial>()
   for index in 1..history.days.size {
+    invariant OldVersion.schedule.calls.size == index - 1
+
     made_on = history.days[index - 1]
     both = versions.predict(history.rewound_to(made_on))
     trials.push(Trial {

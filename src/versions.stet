@@ -8,6 +8,15 @@ pub data Prediction { label: Text, next_day: Day? }
 pub data Predictions { by_old: Prediction, by_new: Prediction }
 
 pub fn predict(history: History) -> Predictions {
+  claim if succeeds { OldVersion.schedule.calls.size == 1 }
+  claim before OldVersion.schedule(days) {
+    OldVersion.schedule.calls.size == 0 and days == history.days.map(day => Int(day))
+  }
+
+  claim if succeeds {
+    result.by_new.next_day == new_version.forecast(history).next_day()
+  }
+
   Predictions { by_old: old_prediction(history), by_new: new_prediction(history) }
 }
 
