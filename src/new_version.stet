@@ -12,6 +12,21 @@ pub type Forecast = too_little_evidence | inactive | irregular | scheduled(Sched
 pub data Schedule { pattern: Pattern, has_seasons: Bool, is_on_break: Bool, next_day: Day? }
 
 pub fn forecast(history: History) -> Forecast uses nothing {
+  // A show with too little evidence gets no schedule, and no other show is told that it has too
+  // little.
+  claim (result is :too_little_evidence)
+    == (history.days.size < 6 or history.days[history.days.size - 1] - history.days[0] < 21)
+  claim if result is :scheduled(schedule) {
+    history.days.count(day => schedule.pattern.in_any_season().has_slot(day)) >= 6
+  }
+
+  // A listener is never sent to a day that has gone, or to one that the label rules out.
+  claim if result is :scheduled(schedule) and schedule.next_day is some(day) {
+    day > history.today
+      and schedule.pattern.in_any_season().has_slot(day)
+      and (schedule.is_on_break or schedule.pattern.has_slot(day))
+  }
+
   if not fitting.is_enough_evidence(history.days) { return :too_little_evidence }
   if history.today - history.days[history.days.size - 1] > longest_quiet_days { return :inactive }
   pattern = fitting.find_pattern(history.days) else return :irregular

@@ -73,3 +73,31 @@ test "a show that keeps any pattern exactly is predicted exactly" (
   today = days[days.size - 1] + wait
   expect forecast(History(days, today)).next_day() == pattern.slot_after(today)
 }
+
+// Generated numbers seldom make a pattern, so histories are built from runs of these gaps.
+table Gap      | days: Int {
+  same_day     | 0
+  one_day      | 1
+  early_week   | 6
+  week         | 7
+  fortnight    | 14
+  four_weeks   | 28
+  month        | 31
+  summer       | 77
+  long_silence | 400
+}
+
+type Repeats = Int where 1 <= it <= 10
+
+test "any mix of gaps gets a forecast, and nothing is promised after a silent year" (
+  runs: List<(Gap, Repeats)>,
+  quiet: Gap,
+) {
+  var days: List<Day> = [0]
+  for (gap, repeats) in runs {
+    for _ in 0..repeats { days.push(days[days.size - 1] + gap.days) }
+  }
+
+  found = forecast(History(days, days[days.size - 1] + quiet.days))
+  if quiet is :long_silence { expect found is :inactive | :too_little_evidence }
+}

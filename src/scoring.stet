@@ -66,6 +66,16 @@ pub data Score {
 }
 
 pub fn score(trials: [Trial]) -> Score {
+  claim result.asked == trials.size
+  claim result.old_tally.right == trials.count(trial => trial.by_old == trial.actual)
+  claim result.new_tally.right == trials.count(trial => trial.by_new == trial.actual)
+
+  // A version that keeps quiet gains nothing, and one that names a day is always marked.
+  claim result.old_tally.right + result.old_tally.wrong
+    == trials.count(trial => trial.by_old is not none)
+  claim result.new_tally.right + result.new_tally.wrong
+    == trials.count(trial => trial.by_new is not none)
+
   var total = Score { asked: trials.size }
   for trial in trials {
     total.old_tally.add(trial.by_old, trial.actual)
