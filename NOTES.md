@@ -19,3 +19,35 @@
 5. The new version never promises a date that has passed, or one that contradicts its label.
 6. A trailer never counts as a release, and the directory's own filter says what a trailer is.
 7. Both versions are scored on the same questions, and keeping quiet never counts as being right.
+
+## Other rules
+The old version:
+- A feed's type of `full`, `bonus` or `trailer` is believed. Otherwise a trailer is known by a title
+  such as "Season 2 Trailer", "Teaser: …" or "Coming soon".
+- It averages the gaps between the latest six release days. Up to 2 days is Daily, 5 Twice a week,
+  10 Weekly, 18 Fortnightly and 45 Monthly, and more is Occasional.
+- It predicts the latest release plus that average, even if that date has passed.
+
+The new version:
+- A pattern is a set of weekdays, every other week, a date in the month, or a month's first to
+  fourth or last weekday. A month that's too short for the date uses its last day. Any other rhythm,
+  such as every ten days, is "No steady schedule".
+- It fits the latest 24 release days, or failing that 12, or 6. Three quarters of them have to be on
+  the pattern, and three quarters of the pattern's days have to have a release. One gap counts for
+  two missed days at most, and a break for one. The most accurate pattern wins.
+- A pattern is dropped after three releases in a row on other days.
+- A break is a gap of at least 14 days for a show with several weekdays, 28 for a weekly one, 42 for
+  a fortnightly one and 80 for a monthly one. A show that has been quiet that long is on a break. A
+  lone episode off the pattern doesn't end one.
+- A show has seasons if the two before the current one each had three release days, and the current
+  one hasn't run for over 365 days.
+- If those two seasons were within a week of the same length, and so were their breaks, the current
+  season is expected to end at the same length and the cycle to repeat. Only such a show gets a
+  return date, and only if this season's length matched too. The date is withdrawn when it comes.
+- A show with enough releases that has been quiet for over 365 days is "Inactive".
+
+Feeds and reports:
+- Shows are told apart by their exact names, without spaces around them, and listed in byte order.
+  One that has posted nothing by the date isn't listed.
+- One malformed row stops the run, and its line is named.
+- No date after 9999-12-31 is predicted.
