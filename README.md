@@ -82,8 +82,9 @@ NOTES.md has the thresholds that each uses.
   day. A version is counted right only when it named that day, and wrong when it named another.
 
 ## What's only tested
-That the right pattern is found at all, and that a weekly show stays weekly across a break. Seasons
-and return dates, the wording of labels, the average misses, reading CSV and dates, and printing.
+Which days each pattern covers, which the proofs above rely on. That the right pattern is found at
+all, and that a weekly show stays weekly across a break. Seasons and return dates, the wording of
+labels and the average misses. Reading CSV and dates, passing `--on` to each history, and printing.
 
 Nothing is proved about the Python, which runs in a sandbox. Its answers are tested, as is that
 trailers are left out and all other episodes kept, and that deleting later episodes from the sample
