@@ -1,5 +1,6 @@
 // The labeling that replaces the average gap.
-import ./calendar { Day }
+import ./calendar { Day, Weekday }
+import ./comebacks { Comeback }
 import ./fitting
 import ./history { History }
 import ./patterns { Pattern }
@@ -38,6 +39,22 @@ pub fn forecast(history: History) -> Forecast uses nothing {
     is_on_break: outlook.is_on_break,
     next_day: if outlook.is_on_break { outlook.back_on } else { pattern.slot_after(history.today) },
   })
+}
+
+spec fn is_weekly_on(found: Forecast, weekday: Weekday) -> Bool {
+  found is :scheduled(schedule) and schedule.pattern == :weekly([weekday])
+}
+
+// A weekly show that comes back from a break on its usual day is still weekly on that day, until it
+// has been quiet for a year.
+pub proof fn weekly_after_a_break(history: History, comeback: Comeback) {
+  spec days = history.days
+
+  require comeback.is_in(days)
+  require is_weekly_on(forecast(history.rewound_to(days[comeback.last])), comeback.usual)
+  require history.today - days[days.size - 1] <= 365
+
+  claim if forecast(history) returns found { is_weekly_on(found, comeback.usual) }
 }
 
 pub fn Forecast.next_day(self) -> Day? {
