@@ -15,7 +15,8 @@
 1. A prediction never uses an episode released after the date it was made for.
 2. Several episodes posted on one day count as one release day.
 3. A show with too little evidence gets no promised schedule.
-4. A weekly show is still weekly after it takes the summer off.
+4. A weekly show that comes back from a break on its usual day is still weekly on that day. README.md
+   says which shows that covers. Keeping a label is bound by rules 1 and 3 too.
 5. The new version never promises a date that has passed, or one that contradicts its label.
 6. A trailer never counts as a release, and the directory's own filter says what a trailer is.
 7. Both versions are scored on the same questions, and keeping quiet never counts as being right.
@@ -32,9 +33,10 @@ The new version:
 - A pattern is a set of weekdays, every other week, a date in the month, or a month's first to
   fourth or last weekday. A month that's too short for the date uses its last day. Any other rhythm,
   such as every ten days, is "No steady schedule".
-- It fits the latest 24 release days, or failing that 12, or 6. Three quarters of them have to be on
-  the pattern, and three quarters of the pattern's days have to have a release. One gap counts for
-  two missed days at most, and a break for one. The most accurate pattern wins.
+- Unless a show keeps its pattern by rule 4, it fits the latest 24 release days, or failing that 12,
+  or 6. Three quarters of them have to be on the pattern, and three quarters of the pattern's days
+  have to have a release. One gap counts for two missed days at most, and a break for one. The most
+  accurate pattern wins.
 - A pattern is dropped after three releases in a row on other days.
 - A break is a gap of at least 14 days for a show with several weekdays, 28 for a weekly one, 42 for
   a fortnightly one and 80 for a monthly one. A show that has been quiet that long is on a break. A

@@ -67,6 +67,17 @@ seconds and `score` 70, in about 200 MB.
 The old version is directory/release_schedule.py, and the new one starts in src/new_version.stet.
 NOTES.md has the thresholds that each uses.
 
+## Coming back from a break
+A weekly show keeps its label over a break if all of these hold. Monday stands for any one weekday.
+- It had three Monday releases, each under 28 days after the one before.
+- Its pattern was "Weekly on Mondays" on the last of them, whether fitted or itself kept.
+- Its next Monday release comes 28 days or more later, with at most two release days in between.
+
+From that return, its pattern is "Weekly on Mondays" for as long as each further release day comes
+exactly a week after the one before. Breaks, seasons, "Inactive" and the next date follow as for any
+weekly show, in both `labels` and `score`. Every other show is fitted from its latest releases, so
+one that turns monthly loses the label.
+
 ## What's proved
 - **No peeking.** The history that a prediction is made from has no day after the date it's made
   for. Later episodes, repeated days and the order of the rows can't change it. The new version
@@ -76,15 +87,18 @@ NOTES.md has the thresholds that each uses.
 - **Evidence.** The new version finds too few releases exactly when a show has under six release
   days, or they span under three weeks. It names a pattern only if six release days fall on it (for
   a fortnightly one, on its weekday).
+- **Coming back.** A show that meets the conditions above has the weekly pattern for its weekday,
+  as long as it hasn't been quiet for over 365 days.
 - **Promised dates.** A date from the new version is after the day it's asked on, and falls on the
   pattern that it found. A fortnightly show may return from a break in either week.
 - **Scoring.** Each release day but the last is asked about once, and its answer is the next release
   day. A version is counted right only when it named that day, and wrong when it named another.
 
 ## What's only tested
-Which days each pattern covers, which the proofs above rely on. That the right pattern is found at
-all, and that a weekly show stays weekly across a break. Seasons and return dates, the wording of
-labels and the average misses. Reading CSV and dates, passing `--on` to each history, and printing.
+Which days each pattern covers and which weekday a date is, which the proofs above rely on. That the
+right pattern is fitted at all, and that a show keeps its pattern only under the conditions above.
+Seasons and return dates, the wording of labels and the average misses. Reading CSV and dates,
+passing `--on` to each history, and printing.
 
 Nothing is proved about the Python, which runs in a sandbox. Its answers are tested, as is that
 trailers are left out and all other episodes kept, and that deleting later episodes from the sample

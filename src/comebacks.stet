@@ -1,5 +1,8 @@
-// A weekly show that comes back from a break on its usual day keeps its pattern.
+// A weekly show that comes back from a break on its usual day keeps its pattern. Fitting it afresh
+// would hold the break against it, on top of any skipped weeks, late episodes and extras.
 import ./calendar { Day, Weekday }
+import ./fitting
+import ./patterns { Pattern }
 
 // The positions of three releases on a show's usual day, and of its return on that day.
 pub spec data Comeback { usual: Weekday, first: Int, second: Int, last: Int, back: Int }
@@ -16,4 +19,113 @@ pub spec fn Comeback.is_in(self, days: [Day]) -> Bool {
     and @back - @last - 1 <= 2
     and (every i in @last + 1..@back { calendar.weekday(days[i]) != @usual })
     and (every i in @back + 1..days.size { days[i] - days[i - 1] == 7 })
+}
+
+const max_extras = 2
+
+// `days` is in order, with no repeats, here and below.
+pub fn kept_or_fitted(days: [Day]) -> Pattern? {
+  weekly = Pattern.weekly([calendar.weekday(try days.last())])
+  if is_kept(days, weekly) { weekly } else { fitting.find_pattern(days) }
+}
+
+fn is_kept(days: [Day], weekly: Pattern) -> Bool {
+  require days.size > 0
+  claim result == any end in 1..days.size {
+    leads_back_to(days, end, weekly) and fitting.find_pattern(days[..end]) == weekly
+  }
+
+  // The pattern before one break may itself have been kept from before an earlier one.
+  var end = days.size
+  while end_before_break(days[..end], weekly) is some(earlier) {
+    invariant 0 < end <= days.size
+    invariant every i in 1..days.size {
+      if fitting.find_pattern(days[..i]) == weekly {
+        leads_back_to(days, i, weekly) == leads_back_to(days[..end], i, weekly)
+      }
+    }
+
+    end = earlier
+    if fitting.find_pattern(days[..end]) == weekly { return true }
+  }
+
+  false
+}
+
+// Returns whether one or more comebacks join `days[..end]` to the latest release.
+spec fn leads_back_to(days: [Day], end: Int, weekly: Pattern) -> Bool {
+  decreases days.size
+
+  0 < days.size <= 1 << 48
+    and end_before_break(days, weekly) is some(earlier)
+    and (earlier == end or leads_back_to(days[..earlier], end, weekly))
+}
+
+// If `days` ends with a comeback and a release each week since, returns how many of them there were
+// up to the last one on the usual day before the break.
+fn end_before_break(days: [Day], weekly: Pattern) -> Size? {
+  require days.size > 0
+  claim if result is some(end) { 0 < end < days.size }
+  claim every comeback: Comeback {
+    if days.is_sorted() and comeback.is_in(days) and weekly == :weekly([comeback.usual]) {
+      result == comeback.last + 1
+    }
+  }
+
+  var back = days.size - 1
+  while back > 0 and days[back] - days[back - 1] == 7 {
+    invariant every i in back + 1..days.size { days[i] - days[i - 1] == 7 }
+
+    back -= 1
+  }
+
+  prove every comeback: Comeback {
+    if comeback.is_in(days) { back == comeback.back }
+  } by {
+    prove if comeback.is_in(days) { calendar.weekday(days[comeback.back] - 7) == comeback.usual }
+  }
+
+  last = try days[..back].find_last_where(day => weekly.has_slot(day))
+  prove every comeback: Comeback {
+    if comeback.is_in(days) and weekly == :weekly([comeback.usual]) { last == comeback.last }
+  }
+
+  second = try days[..last].find_last_where(day => weekly.has_slot(day))
+  first = try days[..second].find_last_where(day => weekly.has_slot(day))
+  prove every comeback: Comeback {
+    if comeback.is_in(days) and weekly == :weekly([comeback.usual]) {
+      second >= comeback.second
+        and first >= comeback.first
+        and (second == comeback.second or first >= comeback.second)
+    }
+  }
+
+  shortest_break = weekly.shortest_break()
+  was_steady = max(days[second] - days[first], days[last] - days[second]) < shortest_break
+  took_a_break = days[back] - days[last] >= shortest_break and back - last - 1 <= max_extras
+  if was_steady and took_a_break { last + 1 } else { none }
+}
+
+pub proof fn pattern_survives(days: [Day], comeback: Comeback) {
+  spec weekly = Pattern.weekly([comeback.usual])
+  spec before = days[..comeback.last + 1]
+
+  require days.is_sorted() and comeback.is_in(days)
+  require kept_or_fitted(before) == weekly
+
+  claim kept_or_fitted(days) == weekly
+
+  prove every i in comeback.back..days.size {
+    days[i] == days[comeback.back] + 7 * (i - comeback.back)
+  }
+
+  prove calendar.weekday(days[days.size - 1]) == comeback.usual
+  prove end_before_break(days, weekly) == before.size
+  prove leads_back_to(days, before.size, weekly)
+  prove every end in 1..before.size { identical(before[..end], days[..end]) }
+  prove every end in 1..before.size {
+    if leads_back_to(before, end, weekly) { leads_back_to(days, end, weekly) }
+  }
+
+  prove is_kept(days, weekly)
 }

@@ -30,7 +30,7 @@ pub fn forecast(history: History) -> Forecast uses nothing {
 
   if not fitting.is_enough_evidence(history.days) { return :too_little_evidence }
   if history.today - history.days[history.days.size - 1] > longest_quiet_days { return :inactive }
-  pattern = fitting.find_pattern(history.days) else return :irregular
+  pattern = comebacks.kept_or_fitted(history.days) else return :irregular
 
   outlook = seasons.outlook(history.days, pattern, history.today)
   :scheduled(Schedule {
@@ -55,6 +55,17 @@ pub proof fn weekly_after_a_break(history: History, comeback: Comeback) {
   require history.today - days[days.size - 1] <= 365
 
   claim if forecast(history) returns found { is_weekly_on(found, comeback.usual) }
+
+  spec last = comeback.last
+  spec before = days[..last + 1]
+  prove days.is_sorted()
+  prove every i in 0..days.size { (days[i] <= days[last]) == (i <= last) }
+  filter_all(before, day => day <= days[last])
+  filter_none(days[last + 1..], day => day <= days[last])
+  filter_join(before, days[last + 1..], day => day <= days[last])
+  prove history.rewound_to(days[last]).days == before
+  comebacks.pattern_survives(days, comeback)
+  prove fitting.is_enough_evidence(days)
 }
 
 pub fn Forecast.next_day(self) -> Day? {

@@ -18,6 +18,28 @@ test "a weekly show, through its summer off" {
   expect summary(days, "2027-11-10") == "Inactive"
 }
 
+test "a kept pattern lasts through later breaks, and ends as any weekly show's does" {
+  // With two extras in each break, these seasons of three are too untidy to be fitted.
+  var days = series("2025-01-06", 6)
+  for back in ["2025-06-02", "2025-09-01", "2026-01-05"] {
+    days.extend([day(back) - 12, day(back) - 3])
+    days.append(series(back, 3))
+  }
+
+  expect fitting.find_pattern(days) is none
+  expect summary(days, "2026-01-12") == "Weekly on Mondays, in season: 2026-01-19"
+  expect summary(days, "2027-01-19") == "Weekly on Mondays, between seasons"
+  expect summary(days, "2027-01-20") == "Inactive"
+  expect summary(days + [day(each("2026-01-27", "2026-02-02"))], "2026-02-02")
+    == "No steady schedule"
+}
+
+test "a show that had too few releases before its break has no pattern to keep" {
+  expect summary(series("2026-06-01", 4) + [day("2026-09-07")], "2026-09-07") == "Too few releases"
+  expect summary(series("2026-06-01", 5) + [day("2026-07-23"), day("2026-09-07")], "2026-09-07")
+    == "No steady schedule"
+}
+
 test "a fortnightly show whose seasons start in either week" {
   days = ["2025-01-07", "2025-07-01", "2025-12-23"].flat_map(first => series(first, 6, gap: 14))
   expect summary(days, "2025-12-23") == "Every other Tuesday, in season: 2026-01-06"
