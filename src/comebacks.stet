@@ -7,6 +7,7 @@ import ./patterns { Pattern }
 // The positions of three releases on a show's usual day, and of its return on that day.
 pub spec data Comeback { usual: Weekday, first: Int, second: Int, last: Int, back: Int }
 
+// The conditions in README.md, apart from the show's pattern before the break.
 pub spec fn Comeback.is_in(self, days: [Day]) -> Bool {
   0 <= @first < @second < @last < @back < days.size
     and calendar.weekday(days[@first]) == @usual
@@ -25,6 +26,11 @@ const max_extras = 2
 
 // `days` is in order, with no repeats, here and below.
 pub fn kept_or_fitted(days: [Day]) -> Pattern? {
+  // A kept pattern has as much evidence behind it as a fitted one.
+  claim if result is some(pattern) {
+    days.count(day => pattern.in_any_season().has_slot(day)) >= 6
+  }
+
   weekly = Pattern.weekly([calendar.weekday(try days.last())])
   if is_kept(days, weekly) { weekly } else { fitting.find_pattern(days) }
 }
@@ -35,10 +41,11 @@ fn is_kept(days: [Day], weekly: Pattern) -> Bool {
     leads_back_to(days, end, weekly) and fitting.find_pattern(days[..end]) == weekly
   }
 
+  claim if result { days.count(day => weekly.in_any_season().has_slot(day)) >= 6 }
+
   // The pattern before one break may itself have been kept from before an earlier one.
   var end = days.size
   while end_before_break(days[..end], weekly) is some(earlier) {
-    invariant 0 < end <= days.size
     invariant every i in 1..days.size {
       if fitting.find_pattern(days[..i]) == weekly {
         leads_back_to(days, i, weekly) == leads_back_to(days[..end], i, weekly)
@@ -61,8 +68,8 @@ spec fn leads_back_to(days: [Day], end: Int, weekly: Pattern) -> Bool {
     and (earlier == end or leads_back_to(days[..earlier], end, weekly))
 }
 
-// If `days` ends with a comeback and a release each week since, returns how many of them there were
-// up to the last one on the usual day before the break.
+// If `days` ends with a comeback and a release each week since, returns the position just after the
+// last release on the usual day before that break.
 fn end_before_break(days: [Day], weekly: Pattern) -> Size? {
   require days.size > 0
   claim if result is some(end) { 0 < end < days.size }
@@ -72,19 +79,7 @@ fn end_before_break(days: [Day], weekly: Pattern) -> Size? {
     }
   }
 
-  var back = days.size - 1
-  while back > 0 and days[back] - days[back - 1] == 7 {
-    invariant every i in back + 1..days.size { days[i] - days[i - 1] == 7 }
-
-    back -= 1
-  }
-
-  prove every comeback: Comeback {
-    if comeback.is_in(days) { back == comeback.back }
-  } by {
-    prove if comeback.is_in(days) { calendar.weekday(days[comeback.back] - 7) == comeback.usual }
-  }
-
+  back = start_of_weekly_run(days)
   last = try days[..back].find_last_where(day => weekly.has_slot(day))
   prove every comeback: Comeback {
     if comeback.is_in(days) and weekly == :weekly([comeback.usual]) { last == comeback.last }
@@ -106,6 +101,24 @@ fn end_before_break(days: [Day], weekly: Pattern) -> Size? {
   if was_steady and took_a_break { last + 1 } else { none }
 }
 
+// Returns the position from which each further release came exactly a week after the one before.
+fn start_of_weekly_run(days: [Day]) -> Size {
+  require days.size > 0
+  claim result < days.size
+  claim every comeback: Comeback {
+    if comeback.is_in(days) { result == comeback.back }
+  }
+
+  var start = days.size - 1
+  while start > 0 and days[start] - days[start - 1] == 7 { start -= 1 }
+
+  prove every comeback: Comeback {
+    if comeback.is_in(days) { calendar.weekday(days[comeback.back] - 7) == comeback.usual }
+  }
+
+  start
+}
+
 pub proof fn pattern_survives(days: [Day], comeback: Comeback) {
   spec weekly = Pattern.weekly([comeback.usual])
   spec before = days[..comeback.last + 1]
@@ -121,8 +134,6 @@ pub proof fn pattern_survives(days: [Day], comeback: Comeback) {
 
   prove calendar.weekday(days[days.size - 1]) == comeback.usual
   prove end_before_break(days, weekly) == before.size
-  prove leads_back_to(days, before.size, weekly)
-  prove every end in 1..before.size { identical(before[..end], days[..end]) }
   prove every end in 1..before.size {
     if leads_back_to(before, end, weekly) { leads_back_to(days, end, weekly) }
   }

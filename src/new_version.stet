@@ -61,8 +61,6 @@ pub proof fn weekly_after_a_break(history: History, comeback: Comeback) {
   prove days.is_sorted()
   prove every i in 0..days.size { (days[i] <= days[last]) == (i <= last) }
   filter_all(before, day => day <= days[last])
-  filter_none(days[last + 1..], day => day <= days[last])
-  filter_join(before, days[last + 1..], day => day <= days[last])
   prove history.rewound_to(days[last]).days == before
   comebacks.pattern_survives(days, comeback)
   prove fitting.is_enough_evidence(days)
