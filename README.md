@@ -62,7 +62,8 @@ order. The `type` column is optional. Without `--on`, the date is today's in UTC
 
 The exit code is 1 for malformed feeds, 2 for a wrong option or a file that can't be read, and 3 if
 the Python module fails or output is lost. For a million episodes in 5,000 shows, `labels` took 5
-seconds and `score` 70, in about 200 MB.
+seconds and `score` 70, in about 200 MB. `score` is slower for a show whose label has to be traced
+back through many breaks: 200 in a row, with extras in each, took 2 seconds, and 900 took 36.
 
 The old version is directory/release_schedule.py, and the new one starts in src/new_version.stet.
 NOTES.md has the thresholds that each uses.
