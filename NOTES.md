@@ -1,16 +1,5 @@
 # Notes
 
-## Open questions
-- **Do the spec's three rules bind the old version too?** We assume so, since the comparison would
-  be unfair otherwise. Both versions get the same release days. The old one keeps its own idea of
-  enough evidence, which is three of them.
-- **Whose day is a release day?** We assume the publisher's: the date as the feed writes it,
-  whatever its offset from UTC.
-- **What is "the date a prediction was made for"?** We take it to be the day on which the listener
-  asks. That day's episodes are known, and the prediction is of the first release day after it.
-- **How much evidence is too little?** We ask for six release days that keep to one pattern, and
-  for three weeks of releases.
-
 ## Rules that must always hold
 1. A prediction never uses an episode released after the date it was made for.
 2. Several episodes posted on one day count as one release day.
@@ -22,6 +11,14 @@
 7. Both versions are scored on the same questions, and keeping quiet never counts as being right.
 
 ## Other rules
+Both versions:
+- Rules 1 to 3 bind the old version too, and both get the same release days.
+- A release day is the publisher's: the date as the feed writes it, whatever its offset from UTC.
+- A prediction is made for the day on which the listener asks. That day's episodes are known, and
+  the prediction is of the first release day after it.
+- Enough evidence is three release days for the old version. For the new one, it's six that keep to
+  one pattern, and three weeks of releases.
+
 The old version:
 - A feed's type of `full`, `bonus` or `trailer` is believed. Otherwise a trailer is known by a title
   such as "Season 2 Trailer", "Teaser: …" or "Coming soon".
