@@ -72,12 +72,42 @@ pub fn to_csv(shows: [Show]) -> Text {
 // Returns what was known of the show on that day, without its trailers.
 pub fn Show.history(self, today: Day) -> History {
   claim if succeeds { result.today == today }
+
+  // A trailer never counts as a release, and nothing else that was posted by then is left out.
   claim if succeeds {
-    every day in result.days { @episodes.any(episode => episode.day == day) }
+    every day in result.days {
+      any episode in @episodes {
+        episode.day == day
+          and OldVersion.is_trailer(episode.title, episode.episode_type) returned false
+      }
+    }
   }
 
-  claim before OldVersion.is_trailer(title, _) {
-    @episodes.any(episode => episode.title == title and episode.day <= today)
+  claim if succeeds {
+    every episode in @episodes {
+      episode.day > today
+        or result.days.has(episode.day)
+        or OldVersion.is_trailer(episode.title, episode.episode_type) returned true
+    }
+  }
+
+  // The two claims above, in the form that `only_the_episodes_so_far_matter` needs.
+  claim if succeeds {
+    every trailers: List<Trailer> {
+      if filter_agrees_with(trailers) { @has_history(result, trailers) }
+    }
+  }
+
+  // A failure of the filter is never taken for an answer.
+  claim fails == OldVersion.is_trailer failed _
+
+  // The filter is only asked about episodes that had been posted.
+  claim before OldVersion.is_trailer(title, episode_type) {
+    @episodes.any(
+      episode => episode.title == title
+        and episode.episode_type == episode_type
+        and episode.day <= today
+    )
   }
 
   var posted = List<Day>()
@@ -87,6 +117,64 @@ pub fn Show.history(self, today: Day) -> History {
   }
 
   History(posted, today)
+}
+
+// A list of these stands for a filter whose answer depends on nothing but the title and the type.
+data Trailer { title: Text, episode_type: Text }
+
+spec fn is_among(trailers: [Trailer], title: Str, episode_type: Str) -> Bool {
+  any trailer in trailers {
+    trailer.title == title and trailer.episode_type == episode_type
+  }
+}
+
+spec fn filter_agrees_with(trailers: [Trailer]) -> Bool {
+  every OldVersion.is_trailer(title, episode_type) returned answer {
+    answer == is_among(trailers, title, episode_type)
+  }
+}
+
+spec fn Show.has_history(self, known: History, trailers: [Trailer]) -> Bool {
+  every day: Day {
+    known.days.has(day) == (day <= known.today and @released_on(day, trailers))
+  }
+}
+
+spec fn Show.released_on(self, day: Day, trailers: [Trailer]) -> Bool {
+  any episode in @episodes {
+    episode.day == day and not is_among(trailers, episode.title, episode.episode_type)
+  }
+}
+
+// Adding or removing later rows, repeating a row or reordering a feed doesn't change a history.
+pub proof fn only_the_episodes_so_far_matter(
+  show: Show,
+  other: Show,
+  known: History,
+  other_known: History,
+  trailers: [Trailer],
+) {
+  require known.today == other_known.today
+  require show.has_history(known, trailers) and other.has_history(other_known, trailers)
+  require every episode in show.episodes {
+    episode.day > known.today or other.episodes.has(episode)
+  }
+
+  require every episode in other.episodes {
+    episode.day > known.today or show.episodes.has(episode)
+  }
+
+  claim known == other_known
+
+  prove every day: Day {
+    if day <= known.today {
+      show.released_on(day, trailers) == other.released_on(day, trailers)
+    }
+  }
+
+  prove every day: Day { known.days.has(day) == other_known.days.has(day) }
+
+  same_members_sorted(known.days, other_known.days, (a, b) => a < b)
 }
 
 // Until a show posts something, the directory hasn't heard of it.

@@ -54,6 +54,35 @@ test "a history leaves out trailers, and the filter never sees a later episode" 
   expect OldVersion.is_trailer.calls.all(call => call.args.title != "Three")
 }
 
+table Posting    | title: Str    | episode_type: Str | is_release: Bool {
+  plain          | "One"         | ""                | true
+  titled_trailer | "Trailer"     | ""                | false
+  typed_trailer  | "One"         | "trailer"         | false
+  typed_full     | "Trailer"     | "full"            | true
+  typed_bonus    | "Coming soon" | "bonus"           | true
+}
+
+// With so few days, a trailer often shares one with a release, and later rows come before earlier.
+type EarlyDay = Int where 0 <= it <= 5
+
+test "a history has just the days so far that had something other than a trailer" (
+  rows: List<(EarlyDay, Posting)>,
+  today: EarlyDay,
+) {
+  episodes = rows.map(((posted, posting)) => {
+    Episode { day: posted, title: posting.title, episode_type: posting.episode_type }
+  })
+
+  var expected = List<Day>()
+  for past in 0..=today {
+    if rows.any(((posted, posting)) => posted == past and posting.is_release) {
+      expected.push(past)
+    }
+  }
+
+  expect Show { name: "Tides", episodes }.history(today).days == expected
+}
+
 test "damaged input is read or refused, and never panics" (position: u16, new_byte: u8?) {
   var input = copy "show,published,title,type\nA,2026-01-05T06:00:00Z,\"é, b\",full\n".bytes
   index = Int(position) % input.size
