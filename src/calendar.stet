@@ -5,6 +5,7 @@ pub type Day = time.DayNumber
 
 pub fn date(day: Day) -> Date { Date.from_day_number(day) }
 
+pub const first_day: Day = -719_528  // 0000-01-01
 pub const last_day: Day = 2_932_896  // 9999-12-31
 
 pub table Weekday | title: Str {

@@ -4,6 +4,7 @@ pub fn day(text: Str) -> Day { (Date.parse(text) else panic("not a date")).day_n
 
 expect day("1970-01-02") == 1
 expect "{date(day("2024-02-29"))}" == "2024-02-29"
+expect day("0000-01-01") == first_day
 expect day("9999-12-31") == last_day
 
 test "weekdays agree with the standard library's" (number: Day) {

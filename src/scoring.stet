@@ -28,6 +28,20 @@ pub fn replay(history: History) -> List<Trial> {
     every day in days { day <= history.days[OldVersion.schedule.calls.size] }
   }
 
+  // Python is asked once for each trial, with all the days so far, and is scored on what it said.
+  claim if succeeds { OldVersion.schedule.calls.size == result.size }
+  claim before OldVersion.schedule(days) {
+    days
+      == history.rewound_to(history.days[OldVersion.schedule.calls.size]).days.map(day => Int(day))
+  }
+
+  claim if succeeds {
+    every i, trial in result {
+      OldVersion.schedule.calls[i].result is some(answer)
+        and versions.is_day_of(trial.by_old, answer)
+    }
+  }
+
   var trials = List<Trial>()
   for index in 1..history.days.size {
     invariant OldVersion.schedule.calls.size == index - 1
@@ -76,6 +90,11 @@ pub fn score(trials: [Trial]) -> Score {
   claim result.new_tally.right + result.new_tally.wrong
     == trials.count(trial => trial.by_new is not none)
 
+  // Both versions' misses are measured on the same trials.
+  claim result.both_answered == trials.count(trial => trial.has_both_answers())
+  claim result.old_days_off == trials.sum(trial => trial.days_off(trial.by_old))
+  claim result.new_days_off == trials.sum(trial => trial.days_off(trial.by_new))
+
   var total = Score { asked: trials.size }
   for trial in trials {
     total.old_tally.add(trial.by_old, trial.actual)
@@ -88,4 +107,10 @@ pub fn score(trials: [Trial]) -> Score {
   }
 
   total
+}
+
+spec fn Trial.has_both_answers(self) -> Bool { @by_old is not none and @by_new is not none }
+
+spec fn Trial.days_off(self, predicted: Day?) -> Int {
+  if @has_both_answers() and predicted is some(day) { max(day - @actual, @actual - day) } else { 0 }
 }

@@ -1,4 +1,4 @@
-import ./old_version { OldVersion }
+import ./old_version { OldSchedule, OldVersion }
 
 test "a show with one release day has nothing to score" {
   expect replay(History([], 9)) == []
@@ -36,4 +36,12 @@ test "silence is neither right nor wrong, and distances count only where both an
     old_days_off: 5,
     new_days_off: 1,
   }
+}
+
+test "the old version is scored on the day that Python names, if the calendar has it" {
+  named =
+    each(calendar.first_day - 1, calendar.first_day, 0, calendar.last_day, calendar.last_day + 1)
+  OldVersion.schedule.answer_next(OldSchedule { label: "Weekly", next_day: named })
+  expect replay(History([0, 7], 7))
+    == [Trial { made_on: 0, actual: 7, by_old: Day.of(named), by_new: none }]
 }

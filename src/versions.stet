@@ -2,7 +2,7 @@
 import ./calendar { Day }
 import ./history { History }
 import ./new_version
-import ./old_version { OldVersion }
+import ./old_version { OldSchedule, OldVersion }
 
 pub data Prediction { label: Text, next_day: Day? }
 pub data Predictions { by_old: Prediction, by_new: Prediction }
@@ -13,11 +13,38 @@ pub fn predict(history: History) -> Predictions {
     OldVersion.schedule.calls.size == 0 and days == history.days.map(day => Int(day))
   }
 
+  claim fails == OldVersion.schedule failed _
+
+  // The old version's label and date are Python's own.
+  claim if succeeds {
+    last OldVersion.schedule returned answer and is_from(result.by_old, answer)
+  }
+
+  // The new version's label and date come from one forecast.
   claim if succeeds {
     result.by_new.next_day == new_version.forecast(history).next_day()
+      and result.by_new.label == new_version.forecast(history).label()
   }
 
   Predictions { by_old: old_prediction(history), by_new: new_prediction(history) }
+}
+
+pub spec fn is_from(prediction: Prediction, answer: OldSchedule?) -> Bool {
+  is_day_of(prediction.next_day, answer)
+    and if answer is some(schedule) {
+      prediction.label == schedule.label
+    } else {
+      prediction.label == "Too few releases"
+    }
+}
+
+// Returns whether `day` is the one that Python named, or none if it named none in the calendar.
+pub spec fn is_day_of(day: Day?, answer: OldSchedule?) -> Bool {
+  if answer is some(schedule) and calendar.first_day <= schedule.next_day <= calendar.last_day {
+    day is some(named) and named == schedule.next_day
+  } else {
+    day is none
+  }
 }
 
 fn old_prediction(history: History) -> Prediction {
