@@ -8,8 +8,11 @@ import system
 import time { Date }
 import ./calendar { Day }
 import ./feeds { Show }
+import ./new_version
+import ./old_version { OldVersion }
 import ./reports
 import ./samples
+import ./versions
 
 // Compares a podcast directory's old release schedule labels with new ones.
 type Command =
@@ -28,6 +31,32 @@ data SampleOptions {
 
 Command is cli.Cli
 Input is cli.Cli { file as "FEEDS", on as "--on DATE" }
+
+// Neither Python nor the new version is asked anything, except by these two functions.
+claim never uses OldVersion except [Show.history, versions.predict]
+claim never uses new_version.forecast except [versions.predict]
+
+// Whatever the command, no prediction is made from a release after the date given by --on.
+claim before versions.predict(known) {
+  any cli.read<Command>(_, _, _, _, _) returned command {
+    if command.last_day() is some(last_day) {
+      every day in known.days { day <= last_day }
+    }
+  }
+}
+
+claim before Show.history(_, today) {
+  any cli.read<Command>(_, _, _, _, _) returned command {
+    if command.last_day() is some(last_day) { today == last_day }
+  }
+}
+
+spec fn Command.last_day(self) -> Day? {
+  match self {
+    :labels(input) | :score(input) => input.on?.day_number()
+    :sample(_) => none
+  }
+}
 
 type Failure { exit_code: u8, message: Text }
 

@@ -68,6 +68,62 @@ test "both versions are scored on the same release days" with scenarios {
   })
 }
 
+test "the samples give the two reports in README.md" with scenarios {
+  labels = """
+    Show            Old label     Old next    New label                              New next
+    All at Once     Occasional    2027-03-01  Too few releases                       -
+    Book Club       Monthly       2026-10-07  Monthly on the first Sunday            2026-10-04
+    Brand New       Weekly        2026-09-17  Too few releases                       -
+    Cold Cases      Weekly        2026-07-01  Weekly on Wednesdays, between seasons  2026-11-04
+    Every Ten Days  Weekly        2026-09-23  No steady schedule                     -
+    Kitchen Table   Twice a week  2026-09-19  Tuesdays and Fridays                   2026-09-18
+    Long Walks      Fortnightly   2026-09-24  Every other Thursday                   2026-09-24
+    Morning Brief   Daily         2026-09-16  Every weekday                          2026-09-16
+    Moving Day      Weekly        2026-09-18  Weekly on Fridays                      2026-09-18
+    Pay Day         Monthly       2026-10-16  Monthly on the 15th                    2026-10-15
+    Signed Off      Weekly        2025-01-04  Inactive                               -
+    Summer Tides    Monthly       2026-10-05  Weekly on Mondays, in season           2026-09-21
+    Whenever        Weekly        2026-08-29  No steady schedule                     -
+
+    """
+  scores = """
+    Show            Asked  Old right  Old wrong  New right  New wrong  Both  Old off  New off
+    All at Once         3          0          1          0          0     0        -        -
+    Book Club          46          0         44         39          2    41      3.8      0.0
+    Brand New          19         17          0         14          0    14      0.0      0.0
+    Cold Cases         63         19         42         56          2    58     30.3      4.3
+    Every Ten Days    145        143          0          0          0     0        -        -
+    Kitchen Table     399         42        355        362         31   393      1.1      0.2
+    Long Walks        102         83         17         91          5    96      0.6      0.3
+    Morning Brief    1003        639        362        953         36   989      0.5      0.1
+    Moving Day        208        192         14        193          7   200      0.1      0.1
+    Pay Day            47         22         23         42          0    42      0.6      0.0
+    Signed Off        103         95          6         95          3    98      0.1      0.0
+    Summer Tides      173        137         34        158          9   167      3.0      1.2
+    Whenever          114          3        109          0          0     0        -        -
+    All shows        2425       1392       1007       2003         95  2098      1.7      0.3
+
+    Asked: release days that had a later one to predict. Right: named the very day.
+    Both: times that both versions named a day. Off: the average miss on those, in days.
+
+    """
+
+  with_tool(() => {
+    sample = run_command("sample").stdout
+    expect run_command("labels --on 2026-09-15", input: sample) == CommandResult { stdout: labels }
+    expect run_command("score --on 2026-12-31", input: sample) == CommandResult { stdout: scores }
+  })
+}
+
+test "without --on, an episode of today counts and one of tomorrow doesn't" with scenarios {
+  // The simulated clock starts on 2027-03-01.
+  input = "show,published,title\nToday,2027-03-01,One\nTomorrow,2027-03-02,One\n"
+  with_tool(() => {
+    printed = run_command(each("labels", "score"), input: input).stdout
+    expect printed.contains("Today") and not printed.contains("Tomorrow")
+  })
+}
+
 fn days_of_2026(dates: Str) -> List<Day> { dates.words().map(date => day("2026-{date}")) }
 
 const tides = "05-11 05-18 06-01 06-15 06-22 06-29"
@@ -185,6 +241,14 @@ test "a failure in Python is reported" with scenarios {
   OldVersion.schedule.answer_next(glue.LibraryError { message: "broken" })
   with_tool(() => {
     expect run_command("labels feeds.csv --on 2026-09-07")
+      == refusal(3, "the Python module failed: broken")
+  })
+}
+
+test "a failure of the trailer filter stops either report" with scenarios {
+  OldVersion.is_trailer.answer_next(glue.LibraryError { message: "broken" })
+  with_tool(() => {
+    expect run_command("{each("labels", "score")} feeds.csv --on 2026-09-07")
       == refusal(3, "the Python module failed: broken")
   })
 }

@@ -1,4 +1,5 @@
 // The tables that the commands print.
+import time { Date }
 import unicode { Align }
 import ./calendar { Day }
 import ./feeds { Show }
@@ -6,20 +7,64 @@ import ./scoring { Score, Trial }
 import ./versions
 
 pub fn labels(shows: [Show], today: Day) -> Text {
+  // The table has a row for each show that has posted, in order, and it's all that's printed.
+  claim before unicode.format_table(rows, _) {
+    rows.size > 0
+      and rows[1..].map(row => row.first())
+        == shows.filter(show => show.has_posted_by(today)).map(show => some(show.name))
+  }
+
+  claim before unicode.format_table(rows, _) {
+    every i in 1..rows.size {
+      any label_row(_, day) returned row { day == today and row == rows[i] }
+    }
+  }
+
+  claim if succeeds {
+    last unicode.format_table returned printed and printed == result
+  }
+
   var rows: List<List<Text>> = [["Show", "Old label", "Old next", "New label", "New next"]]
   for show in shows {
-    if not show.has_posted_by(today) { continue }
-    both = versions.predict(show.history(today))
-    rows.push([
-      show.name,
-      both.by_old.label,
-      date_cell(both.by_old.next_day),
-      both.by_new.label,
-      date_cell(both.by_new.next_day),
-    ])
+    if show.has_posted_by(today) { rows.push(label_row(show, today)) }
   }
 
   unicode.format_table(rows, [])
+}
+
+fn label_row(show: Show, today: Day) -> List<Text> {
+  // Both versions are asked about this show's history on this day, and about nothing else.
+  claim before versions.predict(known) {
+    last Show.history(show, today) returned found and found == known
+  }
+
+  // Each label is printed beside its own version's date.
+  claim if succeeds {
+    last versions.predict returned both
+      and result.size == 5
+      and result[0] == show.name
+      and result[1] == both.by_old.label
+      and shows_day(result[2], both.by_old.next_day)
+      and result[3] == both.by_new.label
+      and shows_day(result[4], both.by_new.next_day)
+  }
+
+  both = versions.predict(show.history(today))
+  [
+    show.name,
+    both.by_old.label,
+    date_cell(both.by_old.next_day),
+    both.by_new.label,
+    date_cell(both.by_new.next_day),
+  ]
+}
+
+spec fn shows_day(cell: Str, day: Day?) -> Bool {
+  if day is some(known) {
+    Date.parse(cell) is some(date) and date.day_number() == known
+  } else {
+    cell == "-"
+  }
 }
 
 fn date_cell(day: Day?) -> Text {
@@ -32,6 +77,11 @@ const score_key = """
   """
 
 pub fn scores(shows: [Show], today: Day) -> Text {
+  // Only a show's history on that day is replayed.
+  claim before scoring.replay(known) {
+    last Show.history(_, today) returned found and found == known
+  }
+
   var rows: List<List<Text>> = [
     [
       "Show", "Asked", "Old right", "Old wrong", "New right", "New wrong", "Both", "Old off",

@@ -31,6 +31,11 @@ expect_text err "aren't UTF-8"
 expect_exit 2 "$PROGRAM" labels missing
 expect_text err 'no such file or folder'
 
+if [ -w /dev/full ]; then
+  expect_exit 3 sh -c '"$PROGRAM" labels feeds.csv > /dev/full'
+  expect_text err 'the output is incomplete'
+fi
+
 expect_exit 0 "$PROGRAM" --help
 expect_text out usage
 
