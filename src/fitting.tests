@@ -1,16 +1,7 @@
 import ./calendar { day, series }
+import ./patterns { slots }
 
 fn label(days: [Day]) -> Text { find_pattern(days.sorted())?.label() else "none" }
-
-// Returns the first `count` slots after a day.
-pub fn slots(pattern: Pattern, after: Day, count: Size) -> List<Day> {
-  var days = List<Day>()
-  for _ in 0..count {
-    days.push(pattern.slot_after(days.last() else after) else panic("the calendar ended"))
-  }
-
-  days
-}
 
 // These are 2026's first Monday, Tuesday and Thursday after New Year's Day.
 const monday = "2026-01-05"

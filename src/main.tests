@@ -2,8 +2,8 @@
 import glue
 import server/scenarios { CommandResult, run_command }
 import ./calendar { day, series }
-import ./fitting { slots }
 import ./old_version { OldVersion }
+import ./patterns { slots }
 
 const summer_off = """
   show,published,title

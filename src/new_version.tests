@@ -1,6 +1,6 @@
 import random
 import ./calendar { day, series }
-import ./fitting { slots }
+import ./patterns { slots }
 
 fn summary(days: [Day], today: Str) -> Text {
   found = forecast(History(days, day(today)))
@@ -93,7 +93,7 @@ test "a show that keeps any pattern exactly is predicted exactly" (
 ) {
   days = slots(pattern, start, count * 3)
   today = days[days.size - 1] + wait
-  expect forecast(History(days, today)).next_day() == pattern.slot_after(today)
+  expect forecast(History(days, today)).next_day() == slots(pattern, today, 1)[0]
 }
 
 // Generated numbers seldom make a pattern, so histories are built from runs of these gaps.

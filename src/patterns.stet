@@ -1,5 +1,7 @@
 // The schedules that a show can keep. A day on which a pattern calls for an episode is a slot.
-import time
+part pattern_meanings
+
+import time { Date }
 import ./calendar { Day, Weekday }
 
 pub type Weekdays = List<Weekday> where it.size > 0

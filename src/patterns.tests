@@ -1,5 +1,60 @@
 import ./calendar { day }
 
+// Returns a pattern's days in one month. It picks them from the month's dates, as a publisher
+// would, and calls none of the code that's being tested.
+fn planned_in_month(pattern: Pattern, year: Int, month: Int) -> List<Day> {
+  dates = List.filled_by(31, index => index + 1).filter_map(number => Date.of(year, month, number))
+  picked: List<Date> = match pattern {
+    :weekly(weekdays) => dates.filter(date => weekdays.has(Weekday.all[date.weekday() - 1]))
+    :fortnightly(slot) => dates.filter(date => (date.day_number() - slot).abs() % 14 == 0)
+    :monthly_on_date(number) => [dates.get(number - 1) else dates[dates.size - 1]]
+    :monthly_on_weekday(week, weekday) => {
+      choices = dates.filter(date => Weekday.all[date.weekday() - 1] == weekday)
+      [choices[if week is :last { choices.size - 1 } else { Int(week) }]]
+    }
+  }
+
+  picked.map(date => date.day_number())
+}
+
+// Returns the first `count` days that a pattern plans after a day.
+pub fn slots(pattern: Pattern, after: Day, count: Size) -> List<Day> {
+  var days = List<Day>(), month = Date.from_day_number(after)
+  while days.size < count {
+    days.append(planned_in_month(pattern, month.year, month.month).filter(slot => slot > after))
+    month = month.plus_months(1) else panic("the calendar ended")
+  }
+
+  copy days[..count]
+}
+
+pub fn every_pattern() -> List<Pattern> {
+  var all = List<Pattern>()
+  for bits in 1..128 {
+    all.push(:weekly(Weekday.all.filter(weekday => ((bits >> Int(weekday)) & 1) == 1)))
+  }
+
+  for slot in -7..7 { all.push(:fortnightly(slot)) }
+  for number in 1..=31 { all.push(:monthly_on_date(number)) }
+  for week in WeekOfMonth.all {
+    for weekday in Weekday.all { all.push(:monthly_on_weekday(week, weekday)) }
+  }
+
+  all
+}
+
+test "every pattern's slots are the days that a publisher would pick" {
+  // 1900 had no leap day, and day 0 was in 1970.
+  start = day(each("1899-12-31", "1969-10-31", "2023-12-31"))
+  for pattern in every_pattern() {
+    var previous = start
+    for slot in slots(pattern, start, 30) {
+      expect pattern.slot_after(previous) == slot
+      previous = slot
+    }
+  }
+}
+
 fn next_three(pattern: Pattern, after: Str) -> Text {
   var slots = List<Text>(), slot = day(after)
   for _ in 0..3 {
@@ -36,6 +91,11 @@ test "every pattern has a slot within five weeks" (pattern: Pattern, start: Day)
 
 expect Pattern.weekly([:monday]).slot_after(day("9999-12-27")) is none
 
+test "of two slots that are as near, the later is chosen" {
+  expect Pattern.fortnightly(0).slot_near(6) == 0
+  expect Pattern.fortnightly(0).slot_near(7) == 14
+}
+
 test "the nearest slot may be on either side" {
   mondays = Pattern.weekly([:monday])
   expect mondays.slot_near(day("2026-01-12") + each(-3..4)) == day("2026-01-12")
@@ -52,4 +112,28 @@ test "labels" {
   expect Pattern.monthly_on_date(22).label() == "Monthly on the 22nd"
   expect Pattern.monthly_on_date(31).label() == "Last day of the month"
   expect Pattern.monthly_on_weekday(:last, :friday).label() == "Monthly on the last Friday"
+}
+
+test "every day of the month has its ordinal" {
+  ordinals = """
+    1st 2nd 3rd 4th 5th 6th 7th 8th 9th 10th 11th 12th 13th 14th 15th
+    16th 17th 18th 19th 20th 21st 22nd 23rd 24th 25th 26th 27th 28th 29th 30th
+    """
+
+  for index, ordinal in ordinals.words().list() {
+    expect Pattern.monthly_on_date(index + 1).label() == "Monthly on the {ordinal}"
+  }
+}
+
+test "a label of weekdays names those of its pattern, and no others" {
+  for pattern in every_pattern() {
+    :weekly(weekdays) = pattern else continue
+    named: List<Weekday> = match pattern.label() {
+      "Daily" => copy Weekday.all[..]
+      "Every weekday" => Weekday.all.filter(weekday => weekday is not :saturday | :sunday)
+      else => Weekday.all.filter(weekday => pattern.label().lower_ascii().contains(weekday.name))
+    }
+
+    expect named == weekdays
+  }
 }

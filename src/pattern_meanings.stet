@@ -1,0 +1,77 @@
+// What patterns and their labels mean, written apart from the code that's proved against it.
+part of patterns
+
+// Every claim about slots calls `has_slot`, so it's checked against the standard library's dates.
+pub proof fn slots_follow_the_calendar(pattern: Pattern, day: Day) {
+  claim pattern.has_slot(day) == pattern.covers(calendar.date(day))
+}
+
+spec fn Pattern.covers(self, date: Date) -> Bool {
+  match self {
+    :weekly(weekdays) => any weekday in weekdays { is_on(date, weekday) }
+    :fortnightly(slot) => date.day_number().floor_mod(14) == slot.floor_mod(14)
+    :monthly_on_date(number) => date.day == number or (date.day < number and is_in_last(1, date))
+    :monthly_on_weekday(week, weekday) => is_on(date, weekday) and match week {
+      :first => date.day <= 7
+      :second => 8 <= date.day <= 14
+      :third => 15 <= date.day <= 21
+      :fourth => 22 <= date.day <= 28
+      :last => is_in_last(7, date)
+    }
+  }
+}
+
+spec fn is_on(date: Date, weekday: Weekday) -> Bool { date.weekday() == Int(weekday) + 1 }
+
+// Returns whether a date is among the last so many days of its month.
+spec fn is_in_last(days: u8, date: Date) -> Bool {
+  Date.of(date.year, date.month, date.day + days) is none
+}
+
+// A listener who knows only the label would expect an episode on any day that the pattern may name.
+pub proof fn label_allows_each_slot(pattern: Pattern, day: Day) {
+  require pattern.in_any_season().has_slot(day)
+
+  claim allows(pattern.label(), calendar.date(day))
+}
+
+// Reads a label as a listener would, with no pattern to go by.
+pub spec fn allows(label: Str, date: Date) -> Bool {
+  name = weekday_name(date.weekday())
+  label == "Daily"
+    or (label == "Every weekday" and date.weekday() <= 5)
+    or label.contains("{name}s")
+    or label == "Every other {name}"
+    or (label == "Last day of the month" and is_in_last(1, date))
+    or (label == "Monthly on the first {name}" and date.day <= 7)
+    or (label == "Monthly on the second {name}" and 8 <= date.day <= 14)
+    or (label == "Monthly on the third {name}" and 15 <= date.day <= 21)
+    or (label == "Monthly on the fourth {name}" and 22 <= date.day <= 28)
+    or (label == "Monthly on the last {name}" and is_in_last(7, date))
+    or any number: time.Day {
+      label == "Monthly on the {number}{english_suffix(number)}"
+        and (number == date.day or (number > date.day and is_in_last(1, date)))
+    }
+}
+
+spec fn weekday_name(number: Int) -> Str {
+  match number {
+    1 => "Monday"
+    2 => "Tuesday"
+    3 => "Wednesday"
+    4 => "Thursday"
+    5 => "Friday"
+    6 => "Saturday"
+    else => "Sunday"
+  }
+}
+
+spec fn english_suffix(number: Int) -> Str {
+  if 11 <= number <= 13 { return "th" }
+  match number % 10 {
+    1 => "st"
+    2 => "nd"
+    3 => "rd"
+    else => "th"
+  }
+}
