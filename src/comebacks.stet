@@ -31,6 +31,8 @@ pub fn kept_or_fitted(days: [Day]) -> Pattern? {
     days.count(day => pattern.in_any_season().has_slot(day)) >= 6
   }
 
+  claim if result is some(pattern) { days.last_items(3).any(day => pattern.has_slot(day)) }
+
   weekly = Pattern.weekly([calendar.weekday(try days.last())])
   if is_kept(days, weekly) { weekly } else { fitting.find_pattern(days) }
 }

@@ -16,8 +16,10 @@ const strays_to_drop = 3
 // `days` is in order, with no repeats, here and below.
 pub fn find_pattern(days: [Day]) -> Pattern? {
   claim if result is some(pattern) {
-    days.count(day => pattern.in_any_season().has_slot(day)) >= min_release_days
+    days.count(day => pattern.in_any_season().has_slot(day)) >= 6
   }
+
+  claim if result is some(pattern) { days.last_items(3).any(day => pattern.has_slot(day)) }
 
   for size in windows {
     window = days.last_items(size)

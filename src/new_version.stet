@@ -21,11 +21,33 @@ pub fn forecast(history: History) -> Forecast uses nothing {
     history.days.count(day => schedule.pattern.in_any_season().has_slot(day)) >= 6
   }
 
+  // A schedule is only given to a show that's still keeping to it.
+  claim (result is :inactive)
+    == (result is not :too_little_evidence
+      and history.today - history.days[history.days.size - 1] > 365)
+  claim if result is :scheduled(schedule) {
+    history.days.last_items(3).any(day => schedule.pattern.has_slot(day))
+  }
+
   // A listener is never sent to a day that has gone, or to one that the label rules out.
   claim if result is :scheduled(schedule) and schedule.next_day is some(day) {
     day > history.today
       and schedule.pattern.in_any_season().has_slot(day)
       and (schedule.is_on_break or schedule.pattern.has_slot(day))
+  }
+
+  // Outside a break, the date is the pattern's first one after today, if the calendar has one.
+  claim if result is :scheduled(schedule) and not schedule.is_on_break {
+    every slot: Day {
+      if slot > history.today and schedule.pattern.has_slot(slot) {
+        schedule.next_day is some(day) and day <= slot
+      }
+    }
+  }
+
+  // Only a show with seasons is promised a return.
+  claim if result is :scheduled(schedule) and schedule.is_on_break and not schedule.has_seasons {
+    schedule.next_day is none
   }
 
   if not fitting.is_enough_evidence(history.days) { return :too_little_evidence }
@@ -66,6 +88,23 @@ pub proof fn weekly_after_a_break(history: History, comeback: Comeback) {
   prove history.rewound_to(days[last]).days == before
   comebacks.pattern_survives(days, comeback)
   prove fitting.is_enough_evidence(days)
+}
+
+// The printed label allows the date beside it, and doesn't say that the show is on a break.
+pub proof fn date_suits_the_label(history: History, found: Forecast, label: Text, day: Day) {
+  require forecast(history) == found and found.label() == label and found.next_day() == day
+
+  claim any ending in ["", ", in season", ", between seasons"] {
+    label.strip_suffix(ending) is some(start) and patterns.allows(start, calendar.date(day))
+  }
+
+  if found is :scheduled(schedule) {
+    patterns.label_allows_each_slot(schedule.pattern, day)
+    spec start = schedule.pattern.label()
+    prove label.strip_suffix("") == start
+      or label.strip_suffix(", in season") == start
+      or label.strip_suffix(", between seasons") == start
+  }
 }
 
 pub fn Forecast.next_day(self) -> Day? {

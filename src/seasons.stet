@@ -36,7 +36,10 @@ pub data Outlook { has_seasons: Bool, is_on_break: Bool, back_on: Day? }
 // `pattern` has to fit the latest of `days`.
 pub fn outlook(days: [Day], pattern: Pattern, today: Day) -> Outlook {
   claim if result.back_on is some(day) {
-    result.is_on_break and day > today and pattern.in_any_season().has_slot(day)
+    result.has_seasons
+      and result.is_on_break
+      and day > today
+      and pattern.in_any_season().has_slot(day)
   }
 
   spans = split(days, pattern).filter(season => not is_bonus(season, pattern)).map(span)
