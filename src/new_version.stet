@@ -45,6 +45,18 @@ pub fn forecast(history: History) -> Forecast uses nothing {
     }
   }
 
+  // A show that has been quiet for long enough is on a break, and without seasons, no other is.
+  claim if result is :scheduled(schedule)
+      and history.today - history.days[history.days.size - 1] >= schedule.pattern.shortest_break() {
+    schedule.is_on_break
+  }
+
+  claim if result is :scheduled(schedule) and schedule.is_on_break and not schedule.has_seasons {
+    every day in history.days {
+      if schedule.pattern.has_slot(day) { history.today - day >= schedule.pattern.shortest_break() }
+    }
+  }
+
   // Only a show with seasons is promised a return.
   claim if result is :scheduled(schedule) and schedule.is_on_break and not schedule.has_seasons {
     schedule.next_day is none

@@ -5,8 +5,29 @@ import ./patterns { Pattern }
 pub type Season = List<Day> where it.size > 0
 
 pub fn split(days: [Day], pattern: Pattern) -> List<Season> {
+  // The seasons have all the days and no others, and each ends with the latest day so far.
+  claim every day in days {
+    any season in result { season.has(day) }
+  }
+
+  claim every season in result {
+    every day in season { days.has(day) }
+  }
+
+  claim if days.is_sorted() {
+    every j, later in result {
+      every i in 0..=j {
+        every day in result[i] { day <= later[later.size - 1] }
+      }
+    }
+  }
+
   var seasons = List<Season>(), start = 0
   for end in 1..=days.size {
+    invariant start < end and every i in 0..start {
+      any season in seasons { season.has(days[i]) }
+    }
+
     if end == days.size or days[end] - days[end - 1] >= pattern.shortest_break() {
       seasons.push(copy days[start..end])
       start = end
@@ -33,8 +54,9 @@ fn are_alike(length: Int, other: Int) -> Bool { (length - other).abs() <= tolera
 // What a show's seasons say about where it is now.
 pub data Outlook { has_seasons: Bool, is_on_break: Bool, back_on: Day? }
 
-// `pattern` has to fit the latest of `days`.
 pub fn outlook(days: [Day], pattern: Pattern, today: Day) -> Outlook {
+  proved require days.any(day => pattern.in_any_season().has_slot(day))
+  claim never panics
   claim if result.back_on is some(day) {
     result.has_seasons
       and result.is_on_break
@@ -42,8 +64,35 @@ pub fn outlook(days: [Day], pattern: Pattern, today: Day) -> Outlook {
       and pattern.in_any_season().has_slot(day)
   }
 
-  spans = split(days, pattern).filter(season => not is_bonus(season, pattern)).map(span)
+  // A show that has been quiet for long enough is on a break, and without seasons, no other is.
+  claim if every day in days { today - day >= pattern.shortest_break() } { result.is_on_break }
+  claim if days.is_sorted() and result.is_on_break and not result.has_seasons {
+    every day in days {
+      if pattern.has_slot(day) { today - day >= pattern.shortest_break() }
+    }
+  }
+
+  seasons = split(days, pattern)
+  spans = seasons.filter(season => not is_bonus(season, pattern)).map(span)
   current = spans.last() else panic("a season has a day on the pattern")
+  prove if days.is_sorted() {
+    every season in seasons {
+      if not is_bonus(season, pattern) {
+        every day in season { day <= current.last }
+      }
+    }
+  }
+
+  prove every day in days {
+    if pattern.has_slot(day) { pattern.in_any_season().has_slot(day) }
+  }
+
+  prove if days.is_sorted() {
+    every day in days {
+      if pattern.has_slot(day) { day <= current.last }
+    }
+  }
+
   has_gone_quiet = today - current.last >= pattern.shortest_break()
   without_seasons = Outlook { has_seasons: false, is_on_break: has_gone_quiet, back_on: none }
 

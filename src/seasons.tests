@@ -1,4 +1,4 @@
-import ./calendar { day, series }
+import ./calendar { Weekday, day, series }
 
 expect split([], :weekly([:thursday])) == []
 
@@ -8,6 +8,22 @@ test "what counts as a break depends on the pattern" {
   expect split(days, :weekly([:thursday])) == [[0, 27], [55], [97], [177]]
   expect split(days, :fortnightly(0)) == [[0, 27, 55], [97], [177]]
   expect split(days, :monthly_on_date(1)) == [[0, 27, 55, 97], [177]]
+}
+
+test "a gap that's one day short of a break isn't one" {
+  (pattern, shortest) = each(
+    (Pattern.weekly([:monday, :thursday]), 14),
+    (Pattern.weekly(copy Weekday.all[..]), 14),
+    (Pattern.weekly([:thursday]), 28),
+    (Pattern.fortnightly(0), 42),
+    (Pattern.monthly_on_date(1), 80),
+    (Pattern.monthly_on_weekday(:first, :thursday), 80),
+  )
+
+  expect split([0, shortest - 1], pattern) == [[0, shortest - 1]]
+  expect split([0, shortest], pattern) == [[0], [shortest]]
+  expect not outlook([0], pattern, shortest - 1).is_on_break
+  expect outlook([0], pattern, shortest).is_on_break
 }
 
 test "every day is in one season" (days: List<Day>, pattern: Pattern) {
@@ -69,4 +85,63 @@ test "a bonus episode doesn't end a break" {
 test "a show that has run for over a year no longer has seasons" {
   expect outlook(three_seasons(53), mondays, day("2027-01-11")).has_seasons
   expect not outlook(three_seasons(54), mondays, day("2027-01-11")).has_seasons
+}
+
+test "a season of exactly 365 days still counts" {
+  today = day("2027-01-06")
+  expect outlook(three_seasons(53) + [day("2027-01-05")], mondays, today).has_seasons
+  expect not outlook(three_seasons(53) + [today], mondays, today).has_seasons
+}
+
+test "each of the two earlier seasons needs three release days" {
+  earlier_size = each(1..5)
+  previous_size = each(1..5)
+  days = series("2025-01-06", earlier_size)
+    + series("2025-07-07", previous_size)
+    + series("2026-01-05", 1)
+  expect outlook(days, mondays, day("2026-01-05")).has_seasons
+    == (earlier_size >= 3 and previous_size >= 3)
+}
+
+test "seasons and breaks are alike if they differ by seven days, and not by eight" {
+  later = series("2025-07-07", 8) + series("2026-01-05", 8)
+  today = day("2026-02-23")
+  change = each(-9..10)
+  expected = if change.abs() <= 7 {
+    Outlook { ..resting, back_on: day("2026-07-06") }
+  } else {
+    running
+  }
+
+  // Moving the first season's first day changes only its length, and moving all of it its break.
+  resized = [day("2025-01-06") + change] + series("2025-01-20", 6)
+  moved = series("2025-01-06", 8).map(release => Day(release + change))
+  expect outlook(resized + later, mondays, today) == expected
+  expect outlook(moved + later, mondays, today) == expected
+}
+
+test "a season that ends eight days early or late gets no return date" {
+  change = each(-9..10)
+  days = three_seasons(6) + [day("2026-02-23") + change]
+  expect (outlook(days, mondays, day("2026-05-01")).back_on is not none) == (change.abs() <= 7)
+}
+
+test "a late finale ends a season, and an early one doesn't" {
+  change = each(-6..8)
+  today = day("2026-02-23") + change
+  expect outlook(three_seasons(7) + [today], mondays, today).is_on_break == (0 <= change < 7)
+}
+
+test "only the latest seasons set the cycle" {
+  // The second break is a week longer than the first, and the oldest season is like no other.
+  days = series("2024-01-01", 20)
+    + series("2025-01-06", 8)
+    + series("2025-07-07", 8)
+    + series("2026-01-12", 8)
+  expect outlook(days, mondays, day("2026-03-02")).back_on == day("2026-07-20")
+}
+
+test "two episodes on other days do end a break" {
+  days = three_seasons(8) + [day("2026-04-23"), day("2026-04-30")]
+  expect outlook(days, mondays, day("2026-04-30")) == running
 }
