@@ -34,6 +34,8 @@ The new version:
   or 6. Three quarters of them have to be on the pattern, and three quarters of the pattern's days
   have to have a release. One gap counts for two missed days at most, and a break for one. The most
   accurate pattern wins.
+- Only one set of weekdays is tried: those used more than once, and at least half as often as the
+  commonest.
 - A pattern is dropped after three releases in a row on other days.
 - A break is a gap of at least 14 days for a show with several weekdays, 28 for a weekly one, 42 for
   a fortnightly one and 80 for a monthly one. A show that has been quiet that long is on a break. A

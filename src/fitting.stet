@@ -38,18 +38,44 @@ pub fn is_enough_evidence(days: [Day]) -> Bool {
 }
 
 fn candidates(days: [Day]) -> List<Pattern> {
+  // No monthly pattern is overlooked while one of the latest three releases is on it.
+  claim every pattern: Pattern {
+    if is_monthly(pattern) and days.last_items(3).any(day => pattern.has_slot(day)) {
+      result.has(pattern)
+    }
+  }
+
   var found = List<Pattern>()
   if usual_weekdays(days) is some(weekdays) { found.push(:weekly(weekdays)) }
 
   // Only patterns that one of these days is on can last, so no others need trying.
   for day in reverse days.last_items(strays_to_drop) {
     found.push(:fortnightly(day))
-    found.push_unique(:monthly_on_date(calendar.date(day).day))
-    for week in WeekOfMonth.all {
-      if week.has(day) {
-        found.push_unique(:monthly_on_weekday(week, calendar.weekday(day)))
-      }
-    }
+    for pattern in monthly_patterns_on(day) { found.push_unique(pattern) }
+  }
+
+  found
+}
+
+spec fn is_monthly(pattern: Pattern) -> Bool {
+  pattern is :monthly_on_date(_) | :monthly_on_weekday(_, _)
+}
+
+fn monthly_patterns_on(day: Day) -> List<Pattern> {
+  claim every pattern: Pattern {
+    if is_monthly(pattern) and pattern.has_slot(day) { result.has(pattern) }
+  }
+
+  var found = List<Pattern>()
+
+  // A short month's last day also stands for the dates that the month lacks.
+  for number in calendar.date(day).day..32 {
+    if not Pattern.monthly_on_date(number).has_slot(day) { break }
+    found.push(:monthly_on_date(number))
+  }
+
+  for week in WeekOfMonth.all {
+    if week.has(day) { found.push(:monthly_on_weekday(week, calendar.weekday(day))) }
   }
 
   found

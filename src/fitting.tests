@@ -1,5 +1,6 @@
+import random
 import ./calendar { day, series }
-import ./patterns { slots }
+import ./patterns { every_pattern, planned_between, slots }
 
 fn label(days: [Day]) -> Text { find_pattern(days.sorted())?.label() else "none" }
 
@@ -30,6 +31,17 @@ test "every set of weekdays is recognized" {
 test "every day of the month is recognized, whichever month it is now" {
   pattern = Pattern.monthly_on_date(each(1..32))
   expect find_pattern(slots(pattern, day(monday), each(12..24))) == pattern
+}
+
+test "one late episode between two short months doesn't cost a show the month's last day" {
+  days = slots(:monthly_on_date(31), day("2025-01-01"), 16) + [day("2026-06-01"), day("2026-06-30")]
+  expect label(days) == "Last day of the month"
+}
+
+test "February's last day counts for a show on any later date" {
+  pattern = Pattern.monthly_on_date(each(28..32))
+  days = slots(pattern, day("2025-01-01"), 14) + [day("2026-04-02"), day("2026-05-02")]
+  expect find_pattern(days) == pattern
 }
 
 test "every weekday of the month is recognized" {
@@ -74,4 +86,127 @@ test "a show that moves to another day loses its label, and then earns a new one
 
 test "a steady gap that suits no pattern gets no label" {
   expect label(series(monday, 30, gap: each(3, 10, 21, 35, 91))) == "none"
+}
+
+// What follows is a plain model of the rules in NOTES.md. It tries every pattern, and calls none of
+// the code that's being tested.
+
+fn model_weekdays(window: [Day]) -> List<Weekday> {
+  numbers = window.map(release => Weekday.all[calendar.date(release).weekday() - 1])
+  Weekday.all.filter(weekday => {
+    uses = numbers.count(used => used == weekday)
+    uses > 1 and numbers.all(other => 2 * uses >= numbers.count(used => used == other))
+  })
+}
+
+fn model_break(pattern: Pattern) -> Int {
+  match pattern {
+    :weekly([_]) => 28
+    :weekly(_) => 14
+    :fortnightly(_) => 42
+    else => 80
+  }
+}
+
+// Returns none if the pattern doesn't fit well enough.
+fn model_accuracy(pattern: Pattern, window: [Day]) -> F64? {
+  (first, last) = (window[0], window[window.size - 1])
+  if not window.last_items(3).any(release => planned_between(pattern, release, release) != []) {
+    return none
+  }
+
+  planned = planned_between(pattern, first, last)
+  other_week = if pattern is :fortnightly(slot) {
+    planned_between(:fortnightly(slot + 7), first, last)
+  } else {
+    []
+  }
+
+  if window.count(release => planned.has(release) or other_week.has(release)) < 6 { return none }
+
+  var kept = 0, missed = 0, season = List<Day>()
+  for index, release in window {
+    season.push(release)
+    is_latest = release == last
+    if not is_latest and window[index + 1] - release < model_break(pattern) { continue }
+
+    has_moved = season.count(one => other_week.has(one)) > season.count(one => planned.has(one))
+    due = if has_moved and not is_latest { other_week } else { planned }
+    kept += season.count(one => due.has(one))
+    for i in 1..season.size {
+      missed += min(2, due.count(slot => season[i - 1] < slot < season[i]))
+    }
+
+    if not is_latest { missed += 1 }
+    season.clear()
+  }
+
+  if 4 * kept < 3 * window.size or 4 * kept < 3 * (kept + missed) { return none }
+  F64(kept) / F64(window.size + missed)
+}
+
+// Returns the most accurate patterns, of which there are several if they tie.
+fn model_best(days: [Day]) -> List<Pattern> {
+  for size in [24, 12, 6] {
+    window = days.last_items(size)
+    if window.size < 6 or window[window.size - 1] - window[0] < 21 { continue }
+
+    usual = model_weekdays(window)
+    tried = every_pattern()
+      .filter(pattern => if pattern is :weekly(weekdays) { weekdays == usual } else { true })
+    if tried.filter_map(pattern => model_accuracy(pattern, window)).max() is some(best) {
+      return tried.filter(pattern => model_accuracy(pattern, window) == best)
+    }
+  }
+
+  []
+}
+
+// Returns a show that follows two plans in turn, with skipped, late and extra episodes, and breaks.
+fn untidy_show(edit rng: random.Rng) -> List<Day> {
+  var days: List<Day> = [day(monday) + rng.below(1500)]
+  for _ in 0..2 {
+    weekday = Weekday.all[rng.below(7)]
+    plan: Pattern = match rng.below(6) {
+      0 => :weekly([weekday])
+      1 => :weekly(Weekday.all.filter(other => other == weekday or rng.below(3) == 0))
+      2 => :fortnightly(rng.below(14))
+      3 => :monthly_on_date(1 + rng.below(31))
+      4 => :monthly_on_date(28 + rng.below(4))
+      else => :monthly_on_weekday(WeekOfMonth.all[rng.below(5)], weekday)
+    }
+
+    untidy_percent = rng.below(50)
+    var to_skip = 0
+    for slot in slots(plan, days[days.size - 1], 6 + rng.below(30)) {
+      if to_skip > 0 {
+        to_skip -= 1
+      } else if rng.below(100) >= untidy_percent {
+        days.push(slot)
+      } else {
+        match rng.below(4) {
+          0 => to_skip = rng.below(5)
+          1 => days.push(slot + 1 + rng.below(3))
+          2 => days.push(slot + 7)
+          else => days.extend([slot, slot + 1 + rng.below(6)])
+        }
+      }
+    }
+  }
+
+  Set.of(days).keys().sorted()
+}
+
+test "an untidy show is fitted as the rules say" {
+  var rng = random.new(each(0..20))
+  for _ in 0..200 {
+    days = untidy_show(edit rng)
+    best = model_best(days)
+    match find_pattern(days) {
+      // `every_pattern` has one of each fortnightly pattern's slots.
+      some(:fortnightly(slot)) => expect best.has(:fortnightly((slot + 7).floor_mod(14) - 7))
+      some(found) => expect best.has(found)
+      none => expect best == []
+    }
+  }
 }

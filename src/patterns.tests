@@ -17,6 +17,16 @@ fn planned_in_month(pattern: Pattern, year: Int, month: Int) -> List<Day> {
   picked.map(date => date.day_number())
 }
 
+pub fn planned_between(pattern: Pattern, first: Day, last: Day) -> List<Day> {
+  var days = List<Day>(), month = Date.from_day_number(first).with_day(1)
+  while month.day_number() <= last {
+    days.append(planned_in_month(pattern, month.year, month.month))
+    month = month.plus_months(1) else panic("the calendar ended")
+  }
+
+  days.filter(slot => first <= slot <= last)
+}
+
 // Returns the first `count` days that a pattern plans after a day.
 pub fn slots(pattern: Pattern, after: Day, count: Size) -> List<Day> {
   var days = List<Day>(), month = Date.from_day_number(after)
