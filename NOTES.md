@@ -24,7 +24,8 @@ The old version:
   such as "Season 2 Trailer", "Teaser: …" or "Coming soon".
 - It averages the gaps between the latest six release days. Up to 2 days is Daily, 5 Twice a week,
   10 Weekly, 18 Fortnightly and 45 Monthly, and more is Occasional.
-- It predicts the latest release plus that average, even if that date has passed.
+- It predicts the latest release plus that average, even if that date has passed. The average is
+  rounded to whole days, and a half to an even number.
 
 The new version:
 - A pattern is a set of weekdays, every other week, a date in the month, or a month's first to
@@ -36,6 +37,8 @@ The new version:
   accurate pattern wins.
 - Only one set of weekdays is tried: those used more than once, and at least half as often as the
   commonest.
+- In a tie, weekdays win, and then the pattern that the later release is on. After that the order is
+  fortnightly, the earliest date in the month, the first to fourth weekday, and the last.
 - A pattern is dropped after three releases in a row on other days.
 - A break is a gap of at least 14 days for a show with several weekdays, 28 for a weekly one, 42 for
   a fortnightly one and 80 for a monthly one. A show that has been quiet that long is on a break. A

@@ -22,6 +22,19 @@ test "rows are grouped by show, and columns are found by name" {
   ]
 }
 
+test "names are told apart exactly, but for spaces around them, and listed in byte order" {
+  rows = ["É", "a", "Z ", "A", " Z"].map(name => "{name},2026-01-05,One\n")
+  expect parse("{header}{rows.join("")}").map(show => (show.name, show.episodes.size))
+    == [("A", 1), ("Z", 2), ("a", 1), ("É", 1)]
+}
+
+test "a bad row's line counts the line breaks inside earlier cells" {
+  expect parse("{header}A,2026-01-05,\"One\nand two\"\nA,Monday,Three\n") fails BadRow {
+    line: 4,
+    ..,
+  }
+}
+
 test "an episode's day is the publisher's, whatever the day in UTC" {
   time_of_day = each("", "T23:30:00-08:00", "T00:15:00+13:00", "T12:00:00.5Z")
   expect published_day("2026-01-05{time_of_day}") == day("2026-01-05")

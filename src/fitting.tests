@@ -88,6 +88,47 @@ test "a steady gap that suits no pattern gets no label" {
   expect label(series(monday, 30, gap: each(3, 10, 21, 35, 91))) == "none"
 }
 
+fn dates(text: Str) -> List<Day> { text.words().map(date => day(date)) }
+
+test "a new schedule is found in the latest twelve releases, when the latest six are too untidy" {
+  fridays = series("2026-08-07", 11)
+  days = series(tuesday, 30) + fridays + [fridays[9] + 2]
+  expect label(days.sorted().last_items(6)) == "none"
+  expect label(days) == "Weekly on Fridays"
+}
+
+test "there may be one extra for every three releases on the pattern" {
+  extras = dates("2026-02-10 2026-02-18 2026-02-26 2026-02-06")
+  expect label(series(monday, 9) + extras[..3]) == "Weekly on Mondays"
+  expect label(series(monday, 9) + extras) == "none"
+}
+
+test "a gap counts for two missed days at most" {
+  // Fourteen releases can afford four missed days. These miss eight in two gaps, or five in three.
+  two_gaps = [5, 6, 7, 8, 9, 16, 19, 20, 21, 28, 29, 30, 33, 34]
+  three_gaps = [5, 6, 7, 8, 13, 14, 15, 16, 19, 22, 23, 26, 27, 29]
+  new_years_eve = day("2025-12-31")
+  expect label(two_gaps.map(number => Day(new_years_eve + number))) == "Every weekday"
+  expect label(three_gaps.map(number => Day(new_years_eve + number))) == "none"
+}
+
+test "of two patterns with as many releases, the one that was missed less wins" {
+  // The fourth Friday was missed in August and October, and the last only in May so far.
+  days = dates("""
+    2025-02-28 2025-03-28 2025-04-25 2025-05-23 2025-06-27 2025-07-25
+    2025-08-29 2025-09-26 2025-10-31 2025-11-28 2025-12-26 2026-01-23
+    """)
+  expect label(days) == "Monthly on the last Friday"
+}
+
+test "a tie goes to the pattern of the later release, and then to the fourth week" {
+  days = series(tuesday, 8, gap: 14) + dates("2026-06-16 2026-06-23")
+  expect find_pattern(days) == :fortnightly(day("2026-06-23"))
+
+  fourth_and_last = dates("2026-02-27 2026-03-27 2026-04-24 2026-06-26 2026-08-28 2026-09-25")
+  expect label(fourth_and_last) == "Monthly on the fourth Friday"
+}
+
 // What follows is a plain model of the rules in NOTES.md. It tries every pattern, and calls none of
 // the code that's being tested.
 

@@ -100,6 +100,7 @@ test "every pattern has a slot within five weeks" (pattern: Pattern, start: Day)
 }
 
 expect Pattern.weekly([:monday]).slot_after(day("9999-12-27")) is none
+expect Pattern.weekly([:friday]).slot_after(day("9999-12-27")) == calendar.last_day
 
 test "of two slots that are as near, the later is chosen" {
   expect Pattern.fortnightly(0).slot_near(6) == 0

@@ -14,6 +14,13 @@ test "deleting the episodes after a date changes neither report for that date" {
   expect scores(cut, today) == scores(whole, today)
 }
 
+test "a show that hasn't posted yet is left out, and the shows after it aren't" {
+  later = Show { name: "Birds", episodes: [Episode { day: 8, title: "One" }] }
+  posted = Show { name: "Tides", episodes: [Episode { day: 7, title: "One" }] }
+  expect labels([later, posted], 7) == labels([posted], 7)
+  expect scores([later, posted], 7) == scores([posted], 7)
+}
+
 test "posting every episode twice, in another order, changes neither report" {
   today = day("2024-09-15")
   once = samples.shows(1)

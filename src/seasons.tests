@@ -145,3 +145,20 @@ test "two episodes on other days do end a break" {
   days = three_seasons(8) + [day("2026-04-23"), day("2026-04-30")]
   expect outlook(days, mondays, day("2026-04-30")) == running
 }
+
+test "a season that has gone quiet is compared with the one just before it" {
+  // The earlier seasons had eight and nine Mondays.
+  size = each(7..12)
+  days = series("2025-01-06", 8) + series("2025-07-07", 9) + series("2026-01-05", size)
+  expect (outlook(days, mondays, day("2026-05-01")).back_on is not none) == (8 <= size <= 10)
+}
+
+test "a fortnightly show's lone episode in the other week does end a break" {
+  expect not outlook([0, 14, 28, 77], :fortnightly(0), 77).is_on_break
+  expect outlook([0, 14, 28, 78], :fortnightly(0), 78).is_on_break
+}
+
+test "an extra under four weeks after the finale belongs to that season, which then goes on" {
+  extra = day("2026-03-05")
+  expect outlook(three_seasons(8) + [extra], mondays, extra) == running
+}

@@ -37,6 +37,12 @@ class Labels(unittest.TestCase):
         for gap, label in labels.items():
             self.assertEqual(schedule([0, gap, 2 * gap]), (label, 3 * gap))
 
+    def test_the_average_is_only_rounded_for_the_date(self):
+        self.assertEqual(schedule([0, 10, 20, 31]), ("Fortnightly", 41))
+        self.assertEqual(schedule([0, 10, 20, 32]), ("Fortnightly", 43))
+        self.assertEqual(schedule([0, 3, 7]), ("Twice a week", 11))
+        self.assertEqual(schedule([0, 4, 9]), ("Twice a week", 13))
+
     def test_only_the_latest_six_releases_count(self):
         self.assertEqual(schedule([0, 700, 707, 714, 721, 728, 735]), ("Weekly", 742))
 
