@@ -47,9 +47,17 @@ pub fn parse(text: Str) -> List<Show> {
 
 // This is the date as written and not the one in UTC, where a Monday evening may be a Tuesday.
 fn published_day(text: Str) -> Day? {
+  claim if result is some(day) { text.starts_with("{calendar.date(day)}") }
+
   date = try Date.parse(text.first_bytes(10))
-  if text.size > 10 and time.parse(text) is none { return none }
+  if text.size > 10 and not is_timestamp(text) { return none }
   date.day_number()
+}
+
+fn is_timestamp(text: Str) -> Bool {
+  // On the calendar's first or last day, the time in UTC may be outside it.
+  _ = Timestamp.parse(text) catch problem { return problem is :too_large }
+  true
 }
 
 pub fn to_csv(shows: [Show]) -> Text {

@@ -40,6 +40,12 @@ test "an episode's day is the publisher's, whatever the day in UTC" {
   expect published_day("2026-01-05{time_of_day}") == day("2026-01-05")
 }
 
+test "the calendar's first and last days are read, even if UTC's day is outside it" {
+  expect published_day("0000-01-01T00:00:00+01:00") == calendar.first_day
+  expect published_day("9999-12-31T23:59:59-05:00") == calendar.last_day
+  expect published_day("9999-12-31T25:59:59-05:00") is none
+}
+
 test "a bad date is refused with its line" {
   published = each("Monday", "2026-02-30", "2026-1-5", "2026-01-05T25:00:00Z", "2026-01-05x")
   expect parse("{header}A,2026-01-05,One\nA,{published},Two\n") fails BadRow { line: 3, .. }
