@@ -1,5 +1,10 @@
 # Notes
 
+## Open question
+Should a lone extra soon after a season's finale leave the show between seasons? Today it counts as
+part of that season, unless it comes a whole break later. So a weekly show with a bonus ten days
+after its finale is "in season" again, is promised next week's episode, and loses its return date.
+
 ## Rules that must always hold
 1. A prediction never uses an episode released after the date it was made for.
 2. Several episodes posted on one day count as one release day.
@@ -42,7 +47,8 @@ The new version:
 - A pattern is dropped after three releases in a row on other days.
 - A break is a gap of at least 14 days for a show with several weekdays, 28 for a weekly one, 42 for
   a fortnightly one and 80 for a monthly one. A show that has been quiet that long is on a break. A
-  lone episode off the pattern doesn't end one.
+  lone episode off the pattern after that doesn't end it, unless it's on a fortnightly show's
+  weekday.
 - A show has seasons if the two before the current one each had three release days, and the current
   one hasn't run for over 365 days.
 - If those two seasons were within a week of the same length, and so were their breaks, the current

@@ -80,27 +80,48 @@ weekly show, in both `labels` and `score`. Every other show is fitted from its l
 one that turns monthly loses the label.
 
 ## What's proved
+The proofs start from each show's episodes as they were read, and are about runs that finish.
 - **No peeking.** The history that a prediction is made from has no day after the date it's made
-  for. Later episodes, repeated days and the order of the rows can't change it. The new version
-  reads nothing else. In `score`, Python's labeling is given no day after the one it's asked on, and
-  in both commands its filter is given only titles of episodes up to `--on`.
-- **One release day.** A history has each day once, however many episodes it had.
+  for, and none after `--on`. The new version reads nothing else. In `score`, Python's labeling is
+  given exactly the release days up to the one it's asked on. In both commands, its filter is only
+  asked about episodes up to `--on`.
+- **Release days.** A day is in a history only if the filter passed an episode of that day, and an
+  episode up to the date is left out only if the filter called it a trailer. Each day is there once,
+  however many episodes it had. So later episodes, repeated ones and their order can't change a
+  history, as long as the filter always gives the same answer for the same title and type.
+- **Patterns.** Each pattern covers just the dates that it should, by the standard library's
+  calendar. An episode's day is the date that its `published` cell begins with.
 - **Evidence.** The new version finds too few releases exactly when a show has under six release
-  days, or they span under three weeks. It names a pattern only if six release days fall on it (for
-  a fortnightly one, on its weekday).
+  days, or they span under three weeks. Any other show is "Inactive" exactly when it has been quiet
+  for over 365 days. It names a pattern only if six release days fall on it (for a fortnightly one,
+  on its weekday), and one of the latest three does.
 - **Coming back.** A show that meets the conditions above has the weekly pattern for its weekday,
   as long as it hasn't been quiet for over 365 days.
+- **Breaks.** A show with a pattern is on a break once it has been quiet for that pattern's shortest
+  break. One without seasons isn't on a break until that long after its latest release on the
+  pattern, and is never promised a return. How long each pattern's break is, is only tested.
 - **Promised dates.** A date from the new version is after the day it's asked on, and falls on the
-  pattern that it found. A fortnightly show may return from a break in either week.
+  pattern that it found. Outside a break there's always one, unless the calendar ends, and it's the
+  pattern's first. A fortnightly show may return from a break in either week.
+- **Labels.** The words of a new label never rule out the date that goes with it, and one that says
+  "on a break" has no date. The table that `labels` lays out has a row for each show that has posted,
+  with each version's label beside its own date. The old version's are the ones that Python gave.
 - **Scoring.** Each release day but the last is asked about once, and its answer is the next release
-  day. A version is counted right only when it named that day, and wrong when it named another.
+  day. Each version is scored on the date that it gave for that day, which for the old one is
+  Python's, if it's in the years 0 to 9999. A version is counted right only when it named that day,
+  and wrong when it named another. Both versions' misses are added up over the same questions.
 
 ## What's only tested
-Which days each pattern covers and which weekday a date is, which the proofs above rely on. That the
-right pattern is fitted at all, and that a show keeps its pattern only under the conditions above.
-Seasons and return dates, the wording of labels and the average misses. Reading CSV and dates,
-passing `--on` to each history, and printing.
+- That the right pattern is fitted, or any at all, and that a show keeps its pattern only under the
+  conditions above. Both are compared with plain models on made-up untidy shows.
+- Which shows have seasons, when a season ends, and which of the pattern's days a return is on.
+- That a label names no more days than its pattern has, and whether it says "in season" or "between
+  seasons".
+- Reading CSV and options, grouping rows into shows, and today's date when there's no `--on`.
+- Which scores go in which row and column, their averages, and laying out and printing the tables.
 
-Nothing is proved about the Python, which runs in a sandbox. Its answers are tested, as is that
-trailers are left out and all other episodes kept, and that deleting later episodes from the sample
-feeds changes neither report.
+Nothing is proved about the Python, which runs in a sandbox. What it calls a trailer is tested, as
+are its labels, its dates and its need for three release days, and that deleting later episodes from
+the sample feeds changes neither report.
+
+Overflows and indexes are checked at run time wherever the compiler can't rule them out.
