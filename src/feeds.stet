@@ -174,14 +174,6 @@ pub proof fn only_the_episodes_so_far_matter(
 
   claim known == other_known
 
-  prove every day: Day {
-    if day <= known.today {
-      show.released_on(day, trailers) == other.released_on(day, trailers)
-    }
-  }
-
-  prove every day: Day { known.days.has(day) == other_known.days.has(day) }
-
   same_members_sorted(known.days, other_known.days, (a, b) => a < b)
 }
 

@@ -75,21 +75,13 @@ pub fn outlook(days: [Day], pattern: Pattern, today: Day) -> Outlook {
   seasons = split(days, pattern)
   spans = seasons.filter(season => not is_bonus(season, pattern)).map(span)
   current = spans.last() else panic("a season has a day on the pattern")
+
+  // Only a bonus episode can come after the current season.
   prove if days.is_sorted() {
     every season in seasons {
       if not is_bonus(season, pattern) {
         every day in season { day <= current.last }
       }
-    }
-  }
-
-  prove every day in days {
-    if pattern.has_slot(day) { pattern.in_any_season().has_slot(day) }
-  }
-
-  prove if days.is_sorted() {
-    every day in days {
-      if pattern.has_slot(day) { day <= current.last }
     }
   }
 
