@@ -103,9 +103,10 @@ The proofs start from each show's episodes as they were read, and are about runs
 - **Promised dates.** A date from the new version is after the day it's asked on, and falls on the
   pattern that it found. Outside a break there's always one, unless the calendar ends, and it's the
   pattern's first. A fortnightly show may return from a break in either week.
-- **Labels.** The words of a new label never rule out the date that goes with it, and one that says
-  "on a break" has no date. The table that `labels` lays out has a row for each show that has posted,
-  with each version's label beside its own date. The old version's are the ones that Python gave.
+- **Labels.** A new label's words cover the date that goes with it: its weekday, or its place in the
+  month. One that ends "on a break" has no date. The table that `labels` lays out has a row for each
+  show that has posted, with each version's label beside its own date. The old version's are the
+  ones that Python gave, if it gave any.
 - **Scoring.** Each release day but the last is asked about once, and its answer is the next release
   day. Each version is scored on the date that it gave for that day, which for the old one is
   Python's, if it's in the years 0 to 9999. A version is counted right only when it named that day,

@@ -110,8 +110,11 @@ pub proof fn date_suits_the_label(history: History, found: Forecast, label: Text
     label.strip_suffix(ending) is some(start) and patterns.allows(start, calendar.date(day))
   }
 
+  claim not label.ends_with(", on a break")
+
   if found is :scheduled(schedule) {
     patterns.label_allows_each_slot(schedule.pattern, day)
+    patterns.label_mentions_no_break(schedule.pattern)
     spec start = schedule.pattern.label()
     prove label.strip_suffix("") == start
       or label.strip_suffix(", in season") == start
