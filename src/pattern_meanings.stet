@@ -37,8 +37,6 @@ pub proof fn label_allows_each_slot(pattern: Pattern, day: Day) {
 
 pub proof fn label_mentions_no_break(pattern: Pattern) {
   claim not pattern.label().ends_with(", on a break")
-
-  prove pattern.label().last() != 'k'
 }
 
 // Reads a label as a listener would, with no pattern to go by.
