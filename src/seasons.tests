@@ -162,3 +162,18 @@ test "an extra under four weeks after the finale belongs to that season, which t
   extra = day("2026-03-05")
   expect outlook(three_seasons(8) + [extra], mondays, extra) == running
 }
+
+test "a lone extra late in a break doesn't start the next season" {
+  premiere = day(each("2025-07-07", "2026-01-05"))
+  days = (three_seasons(8) + [premiere - each(3, 11, 20, 27)]).sorted()
+  expect outlook(days, mondays, day("2026-02-23"))
+    == Outlook { ..resting, back_on: day("2026-07-06") }
+}
+
+test "a premiere that's a day early or late still starts its season" {
+  premiere = day(each("2025-01-06", "2025-07-07", "2026-01-05"))
+  moved = premiere + each(-1, 1)
+  days = three_seasons(8).map(release => if release == premiere { Day(moved) } else { release })
+  expect outlook(days, mondays, day("2026-02-23"))
+    == Outlook { ..resting, back_on: day("2026-07-06") }
+}
