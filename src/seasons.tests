@@ -1,4 +1,6 @@
+import random
 import ./calendar { Weekday, day, series }
+import ./patterns { planned_between, slots }
 
 expect split([], :weekly([:thursday])) == []
 
@@ -176,4 +178,45 @@ test "a premiere that's a day early or late still starts its season" {
   days = three_seasons(8).map(release => if release == premiere { Day(moved) } else { release })
   expect outlook(days, mondays, day("2026-02-23"))
     == Outlook { ..resting, back_on: day("2026-07-06") }
+}
+
+// Returns the days off the pattern on which a show is already on a break, and which are too far
+// from the pattern's day before its return to be that day's episode.
+fn days_for_an_extra(pattern: Pattern, finale: Day, premiere: Day) -> List<Day> {
+  usual = planned_between(pattern.in_any_season(), finale, premiere)
+  [before, due, _] = planned_between(pattern, finale, premiere).last_items(3) else panic("no break")
+
+  var found = List<Day>()
+  for extra in finale + pattern.shortest_break()..premiere {
+    distance = (extra - due).abs()
+    is_near_due = distance <= min(7, min(extra - before, premiere - extra))
+    if not usual.has(extra) and not is_near_due { found.push(extra) }
+  }
+
+  found
+}
+
+type SeasonSize = Int where 1 <= it <= 12
+
+test "a lone extra in each break changes nothing that's said about a show's seasons" (
+  pattern: Pattern,
+  size: SeasonSize,
+  seed: Int,
+) {
+  var rng = random.new(seed), plain = List<Day>(), extras = List<Day>()
+  break_days = pattern.shortest_break() + rng.below(100)
+  var plan = pattern, finale = day("2025-01-01") + rng.below(365)
+  for _ in 0..5 {
+    if plan is :fortnightly(slot) { plan = :fortnightly(slot % 14 + 7 * rng.below(2)) }
+    season = slots(plan, finale + break_days, size)
+    if rng.choice(days_for_an_extra(plan, finale, season[0])) is some(extra) { extras.push(extra) }
+    plain.append(season)
+    finale = season[size - 1]
+
+    with_extras = (plain + extras).sorted()
+    for today in season + [Day(finale + break_days)] {
+      expect outlook(with_extras.filter(release => release <= today), plan, today)
+        == outlook(plain.filter(release => release <= today), plan, today)
+    }
+  }
 }
