@@ -49,6 +49,9 @@ The new version:
   a fortnightly one and 80 for a monthly one. A show that has been quiet that long is on a break. A
   lone episode off the pattern after that doesn't end it, unless it's on a fortnightly show's
   weekday.
+- Nor is that episode part of the next season, however soon the show returns on its pattern. The
+  exception is one that could be the premiere, early or late: the pattern's nearest day is at most a
+  week from it, and the next release is on the pattern's day after that.
 - A show has seasons if the two before the current one each had three release days, and the current
   one hasn't run for over 365 days.
 - If those two seasons were within a week of the same length, and so were their breaks, the current

@@ -73,7 +73,8 @@ pub fn outlook(days: [Day], pattern: Pattern, today: Day) -> Outlook {
   }
 
   seasons = split(days, pattern)
-  spans = seasons.filter(season => not is_bonus(season, pattern)).map(span)
+  spans =
+    seasons.filter(season => not is_bonus(season, pattern)).map(season => span(season, pattern))
   current = spans.last() else panic("a season has a day on the pattern")
 
   // Only a bonus episode can come after the current season.
@@ -110,8 +111,26 @@ fn is_bonus(season: Season, pattern: Pattern) -> Bool {
   season.size == 1 and not pattern.in_any_season().has_slot(season[0])
 }
 
-fn span(season: Season) -> Span {
-  Span { first: season[0], last: season[season.size - 1], releases: season.size }
+// Nor does one that comes late in the break, which `split` can't tell from the season after it.
+fn starts_with_bonus(season: Season, pattern: Pattern) -> Bool {
+  [first, second, ..] = season else return false
+  usual = pattern.in_any_season()
+  not usual.has_slot(first)
+    and usual.has_slot(second)
+    and not may_be_premiere(first, second, pattern)
+}
+
+// Returns whether a release could be the episode of the slot before `second`, early or late.
+fn may_be_premiere(release: Day, second: Day, pattern: Pattern) -> Bool {
+  followed = if pattern is :fortnightly(_) { Pattern.fortnightly(second) } else { pattern }
+  followed.slot_near(release) is some(due)
+    and (release - due).abs() <= tolerance_days
+    and followed.slot_after(due) == second
+}
+
+fn span(season: Season, pattern: Pattern) -> Span {
+  start = if starts_with_bonus(season, pattern) { 1 } else { 0 }
+  Span { first: season[start], last: season[season.size - 1], releases: season.size - start }
 }
 
 // Returns whether the current season has run as long as the previous one, and not a slot longer.

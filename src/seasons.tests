@@ -116,7 +116,8 @@ test "seasons and breaks are alike if they differ by seven days, and not by eigh
   }
 
   // Moving the first season's first day changes only its length, and moving all of it its break.
-  resized = [day("2025-01-06") + change] + series("2025-01-20", 6)
+  // The Friday keeps that first day from being a lone extra.
+  resized = [day("2025-01-06") + change, day("2025-01-17")] + series("2025-01-20", 6)
   moved = series("2025-01-06", 8).map(release => Day(release + change))
   expect outlook(resized + later, mondays, today) == expected
   expect outlook(moved + later, mondays, today) == expected
@@ -178,6 +179,13 @@ test "a premiere that's a day early or late still starts its season" {
   days = three_seasons(8).map(release => if release == premiere { Day(moved) } else { release })
   expect outlook(days, mondays, day("2026-02-23"))
     == Outlook { ..resting, back_on: day("2026-07-06") }
+}
+
+test "a monthly premiere may be a week late, and a fortnightly one may be in either week" {
+  late = each(1..=14)
+  monthly: List<Day> = [day("2026-01-01") + late, day("2026-02-01")]
+  expect span(monthly, :monthly_on_date(1)).first == monthly[if late <= 7 { 0 } else { 1 }]
+  expect span([1, 14], :fortnightly(each(0, 7))).first == 1
 }
 
 // Returns the days off the pattern on which a show is already on a break, and which are too far
