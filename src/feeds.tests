@@ -108,3 +108,13 @@ test "damaged input is read or refused, and never panics" (position: u16, new_by
   if new_byte is some(byte) { input[index] = byte } else { input.truncate(index) }
   _ = parse(input.utf8_lossy()) catch _ { [] }
 }
+
+test "a column named Type still marks a trailer" {
+  shows = parse("show,published,title,Type\nTides,2026-01-05,Introducing Tides,trailer\n")
+  expect shows[0].history(day("2026-01-05")).days == []
+}
+
+test "a header may have spaces after its commas, as a row may" {
+  expect parse("show, published, title\nTides, 2026-01-05, One\n")
+    == parse("{header}Tides,2026-01-05,One\n")
+}
