@@ -1,3 +1,4 @@
+import random
 import ./calendar { day }
 
 const header = "show,published,title\n"
@@ -117,4 +118,51 @@ test "a column named Type still marks a trailer" {
 test "a header may have spaces after its commas, as a row may" {
   expect parse("show, published, title\nTides, 2026-01-05, One\n")
     == parse("{header}Tides,2026-01-05,One\n")
+}
+
+table Padding | text: Str {
+  nothing     | ""
+  space       | " "
+  tab         | "\t"
+}
+
+data Spelling { before: Padding, capitals: u16, after: Padding }
+
+fn Spelling.write(self, name: Str) -> Text {
+  letters = List.filled_by(name.size, index => {
+    letter = name[index..index + 1]
+    if ((@capitals >> index) & 1) == 1 { letter.upper_ascii() } else { "{letter}" }
+  })
+
+  "{@before.text}{letters.join("")}{@after.text}"
+}
+
+test "each column is read, wherever it is and however its name is written" (
+  spellings: [Spelling; 4],
+  seed: Int,
+) {
+  var rng = random.new(seed)
+  var columns: List<(Text, Text)> = [
+    (spellings[0].write("show"), "Tides"),
+    (spellings[1].write("published"), "2026-01-05"),
+    (spellings[2].write("title"), "One"),
+    (spellings[3].write("type"), "trailer"),
+
+    // Columns that aren't used may differ by as little as they like.
+    ("id", "1"),
+    ("ID", "2"),
+  ]
+
+  rng.shuffle(edit columns)
+  names = columns.map(((name, _)) => name).join(",")
+  cells = columns.map(((_, cell)) => cell).join(",")
+  episode = Episode { day: day("2026-01-05"), title: "One", episode_type: "trailer" }
+  expect parse("{names}\n{cells}\n") == [Show { name: "Tides", episodes: [episode] }]
+}
+
+test "a header that names a column twice is refused" (spelling: Spelling) {
+  repeated = spelling.write(each("show", "published", "title", "type"))
+  expect parse(
+    "show,published,title,type,{repeated}\nTides,2026-01-05,One,full,trailer\n"
+  ) fails csv.ParseError { line: 1, kind: :duplicate_column }
 }
