@@ -54,7 +54,8 @@ These feeds were made to exercise the patterns, so they don't say how real ones 
 version wins on Every Ten Days, which suits no pattern, and on Brand New, where it speaks up sooner.
 
 Your own feeds go in a UTF-8 CSV file, or on standard input, with a row for each episode in any
-order. The `type` column is optional. Without `--on`, the date is today's in UTC.
+order. The `type` column is optional, and any other than these four is ignored. A column's name may
+have capitals, or spaces around it. Without `--on`, the date is today's in UTC.
 
     show,published,title,type
     Tides,2026-05-14,Coming soon,trailer

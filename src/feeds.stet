@@ -20,6 +20,7 @@ BadRow is Shown {
 // Returns the shows in order of name.
 pub fn parse(text: Str) -> List<Show> {
   var reader = csv.named_reader(text, ',')
+  reader.rename_columns(column_name)
   for column in ["show", "published", "title"] {
     if not reader.names.has(column) {
       fail BadRow { line: 1, problem: "no column is named {column}" }
@@ -43,6 +44,12 @@ pub fn parse(text: Str) -> List<Show> {
   }
 
   shows.values().sorted_by(show => show.name[..])
+}
+
+// A column that isn't used keeps its heading, so that two such as "id" and "ID" don't clash.
+fn column_name(heading: Str) -> Text {
+  name = heading.trim().lower_ascii()
+  if csv.column_names<Row>().has(name) { name } else { heading }
 }
 
 // This is the date as written and not the one in UTC, where a Monday evening may be a Tuesday.
