@@ -237,6 +237,18 @@ test "bad input is refused" with scenarios {
   })
 }
 
+test "a stray Latin-1 byte or a bad header is refused with its own line" with scenarios {
+  with_tool(() => {
+    scenarios.write_file("latin1.csv", concat([
+      "show,published,title\nA,2026-01-05,Caf",
+      [u8(233)],
+    ]))
+    expect run_command("labels latin1.csv") == refusal(1, "line 2: the feeds aren't UTF-8")
+    expect run_command("labels", input: "\n\nshow,title\n")
+      == refusal(1, "line 3: no column is named published")
+  })
+}
+
 test "a failure in Python is reported" with scenarios {
   OldVersion.schedule.answer_next(glue.LibraryError { message: "broken" })
   with_tool(() => {
