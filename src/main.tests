@@ -249,6 +249,38 @@ test "a stray Latin-1 byte or a bad header is refused with its own line" with sc
   })
 }
 
+// A ~ stands for a byte that isn't UTF-8.
+table Fault        | line: Str                    | is_header: Bool {
+  missing_column   | "show,title"                 | true
+  repeated_column  | "show,published,title,Title" | true
+  byte_in_header   | "show,published,title,~"     | true
+  byte_in_row      | "A,2026-01-05,Caf~"          | false
+  no_name          | ",2026-01-05,One"            | false
+  bad_date         | "A,Monday,One"               | false
+  too_few_cells    | "A,2026-01-05"               | false
+  too_many_cells   | "A,2026-01-05,One,Two"       | false
+  stray_quote      | `A,2026-01-05,12" vinyl`     | false
+  text_after_quote | `A,2026-01-05,"One" and two` | false
+}
+
+test "every kind of fault is refused with its line, whatever comes before it" with scenarios {
+  fault = each(Fault.all)
+  var lines = List.filled(each(0, 2), "")
+  if not fault.is_header {
+    lines.push("show,published,title")
+    lines.extend(["É,2026-01-05,One", "", `A,2026-01-05,"One`, `and two"`].first_items(each(0, 4)))
+  }
+
+  lines.push(fault.line)
+  text = (lines + ["A,2026-01-12,Two"]).join(each("\n", "\r\n"))
+  with_tool(() => {
+    scenarios.write_file("bad.csv", text.bytes.replace("~", [u8(233)]))
+    refused = run_command("labels bad.csv")
+    expect refused.exit_code == 1 and refused.stdout == ""
+    expect refused.stderr.cut_text("line ").1?.first_bytes(1) == "{lines.size}"
+  })
+}
+
 test "a failure in Python is reported" with scenarios {
   OldVersion.schedule.answer_next(glue.LibraryError { message: "broken" })
   with_tool(() => {
