@@ -18,12 +18,12 @@ BadRow is Shown {
 }
 
 // Returns the shows in order of name.
-pub fn parse(text: Str) -> List<Show> {
-  var reader = csv.named_reader(text, ',')
+pub fn parse(bytes: [u8]) -> List<Show> {
+  var reader = csv.named_reader(as_text(bytes), ',')
   reader.rename_columns(column_name)
   for column in ["show", "published", "title"] {
     if not reader.names.has(column) {
-      fail BadRow { line: 1, problem: "no column is named {column}" }
+      fail BadRow { line: reader.line, problem: "no column is named {column}" }
     }
   }
 
@@ -44,6 +44,14 @@ pub fn parse(text: Str) -> List<Show> {
   }
 
   shows.values().sorted_by(show => show.name[..])
+}
+
+fn as_text(bytes: [u8]) -> Str {
+  if bytes.utf8() is some(text) { return text }
+
+  offset = bytes.find_invalid_utf8() else panic("some byte isn't UTF-8")
+  line = 1 + bytes[..offset].count(byte => byte == '\n')
+  fail BadRow { line, problem: "the feeds aren't UTF-8" }
 }
 
 // A column that isn't used keeps its heading, so that two such as "id" and "ID" don't clash.

@@ -107,6 +107,7 @@ test "damaged input is read or refused, and never panics" (position: u16, new_by
   var input = copy "show,published,title,type\nA,2026-01-05T06:00:00Z,\"é, b\",full\n".bytes
   index = Int(position) % input.size
   if new_byte is some(byte) { input[index] = byte } else { input.truncate(index) }
+  _ = parse(input) catch _ { [] }
   _ = parse(input.utf8_lossy()) catch _ { [] }
 }
 

@@ -67,8 +67,7 @@ fn Input.shows(self) -> List<Show> {
     fail Failure { exit_code: 2, message: "{e}" }
   }
 
-  text = bytes.utf8() else fail Failure { exit_code: 1, message: "the feeds aren't UTF-8" }
-  feeds.parse(text) catch e { fail Failure { exit_code: 1, message: "{e}" } }
+  feeds.parse(bytes) catch e { fail Failure { exit_code: 1, message: "{e}" } }
 }
 
 fn output(command: Command) -> Text {
