@@ -105,9 +105,10 @@ The proofs start from each show's episodes as they were read, and are about runs
   pattern that it found. Outside a break there's always one, unless the calendar ends, and it's the
   pattern's first. A fortnightly show may return from a break in either week.
 - **Labels.** A new label's words cover the date that goes with it: its weekday, or its place in the
-  month. One that ends "on a break" has no date. The table that `labels` lays out has a row for each
-  show that has posted, with each version's label beside its own date. The old version's are the
-  ones that Python gave, if it gave any.
+  month. It ends "on a break" or "between seasons" exactly when the show is on a break, and one that
+  ends "on a break" has no date. The table that `labels` lays out has a row for each show that has
+  posted, with each version's label beside its own date. The old version's are the ones that Python
+  gave, if it gave any.
 - **Scoring.** Each release day but the last is asked about once, and its answer is the next release
   day. Each version is scored on the date that it gave for that day, which for the old one is
   Python's, if it's in the years 0 to 9999. A version is counted right only when it named that day,
@@ -117,8 +118,7 @@ The proofs start from each show's episodes as they were read, and are about runs
 - That the right pattern is fitted, or any at all, and that a show keeps its pattern only under the
   conditions above. Both are compared with plain models on made-up untidy shows.
 - Which shows have seasons, when a season ends, and which of the pattern's days a return is on.
-- That a label names no more days than its pattern has, and whether it says "in season" or "between
-  seasons".
+- That a label names no more days than its pattern has, and whether it says "in season".
 - Reading CSV and options, grouping rows into shows, and today's date when there's no `--on`.
 - Which scores go in which row and column, their averages, and laying out and printing the tables.
 

@@ -114,12 +114,26 @@ pub proof fn date_suits_the_label(history: History, found: Forecast, label: Text
 
   if found is :scheduled(schedule) {
     patterns.label_allows_each_slot(schedule.pattern, day)
-    patterns.label_mentions_no_break(schedule.pattern)
+    patterns.label_says_nothing_else(schedule.pattern)
     spec start = schedule.pattern.label()
     prove label.strip_suffix("") == start
       or label.strip_suffix(", in season") == start
       or label.strip_suffix(", between seasons") == start
   }
+}
+
+// This carries the claims about evidence and breaks over to the words that a listener sees.
+pub proof fn label_says_what_was_found(found: Forecast, label: Text) {
+  require found.label() == label
+
+  claim (label == "Too few releases") == (found is :too_little_evidence)
+  claim (label == "Inactive") == (found is :inactive)
+  claim label.ends_with(", on a break")
+    == (found is :scheduled(schedule) and schedule.is_on_break and not schedule.has_seasons)
+  claim label.ends_with(", between seasons")
+    == (found is :scheduled(schedule) and schedule.is_on_break and schedule.has_seasons)
+
+  if found is :scheduled(schedule) { patterns.label_says_nothing_else(schedule.pattern) }
 }
 
 pub fn Forecast.next_day(self) -> Day? {

@@ -35,8 +35,11 @@ pub proof fn label_allows_each_slot(pattern: Pattern, day: Day) {
   claim allows(pattern.label(), calendar.date(day))
 }
 
-pub proof fn label_mentions_no_break(pattern: Pattern) {
+// A pattern's own words can't be mistaken for a break, or for a show with no schedule.
+pub proof fn label_says_nothing_else(pattern: Pattern) {
   claim not pattern.label().ends_with(", on a break")
+  claim not pattern.label().ends_with(", between seasons")
+  claim pattern.label() != "Too few releases" and pattern.label() != "Inactive"
 }
 
 // Reads a label as a listener would, with no pattern to go by.
