@@ -62,9 +62,12 @@ have capitals, or spaces around it. Without `--on`, the date is today's in UTC.
     Tides,2026-05-25T06:00:00-04:00,The first wave,full
 
 The exit code is 1 for malformed feeds, 2 for a wrong option or a file that can't be read, and 3 if
-the Python module fails or output is lost. For a million episodes in 5,000 shows, `labels` took 5
-seconds and `score` 70, in about 200 MB. `score` is slower for a show whose label has to be traced
-back through many breaks: 200 in a row, with extras in each, took 2 seconds, and 900 took 36.
+the Python module fails or output is lost. It's 2 as well if main.foreign is missing, and 101 if the
+process that starts Python is killed.
+
+For a million episodes in 5,000 shows, `labels` took 5 seconds and `score` 70, in about 200 MB.
+`score` is slower for a show whose label has to be traced back through many breaks: 200 in a row,
+with extras in each, took 2 seconds, and 900 took 36.
 
 The old version is directory/release_schedule.py, and the new one starts in src/new_version.stet.
 NOTES.md has the thresholds that each uses.
@@ -91,11 +94,11 @@ The proofs start from each show's episodes as they were read, and are about runs
   however many episodes it had. So later episodes, repeated ones and their order can't change a
   history, as long as the filter always gives the same answer for the same title and type.
 - **Patterns.** Each pattern covers just the dates that it should, by the standard library's
-  calendar. An episode's day is the date that its `published` cell begins with.
+  calendar.
 - **Evidence.** The new version finds too few releases exactly when a show has under six release
   days, or they span under three weeks. Any other show is "Inactive" exactly when it has been quiet
   for over 365 days. It names a pattern only if six release days fall on it (for a fortnightly one,
-  on its weekday), and one of the latest three does.
+  on its weekday), and one of the latest three does. Those six may be from any time in its history.
 - **Coming back.** A show that meets the conditions above has the weekly pattern for its weekday,
   as long as it hasn't been quiet for over 365 days.
 - **Breaks.** A show with a pattern is on a break once it has been quiet for that pattern's shortest
@@ -106,9 +109,8 @@ The proofs start from each show's episodes as they were read, and are about runs
   pattern's first. A fortnightly show may return from a break in either week.
 - **Labels.** A new label's words cover the date that goes with it: its weekday, or its place in the
   month. It ends "on a break" or "between seasons" exactly when the show is on a break, and one that
-  ends "on a break" has no date. The table that `labels` lays out has a row for each show that has
-  posted, with each version's label beside its own date. The old version's are the ones that Python
-  gave, if it gave any.
+  ends "on a break" has no date. The table that `labels` lays out has each version's label beside
+  its own date. The old version's are the ones that Python gave, if it gave any.
 - **Scoring.** Each release day but the last is asked about once, and its answer is the next release
   day. Each version is scored on the date that it gave for that day, which for the old one is
   Python's, if it's in the years 0 to 9999. A version is counted right only when it named that day,
@@ -117,10 +119,13 @@ The proofs start from each show's episodes as they were read, and are about runs
 ## What's only tested
 - That the right pattern is fitted, or any at all, and that a show keeps its pattern only under the
   conditions above. Both are compared with plain models on made-up untidy shows.
-- Which shows have seasons, when a season ends, and which of the pattern's days a return is on.
+- Which shows have seasons, when each starts and ends, and which of the pattern's days a return
+  is on.
 - That a label names no more days than its pattern has, and whether it says "in season".
-- Reading CSV and options, grouping rows into shows, and today's date when there's no `--on`.
-- Which scores go in which row and column, their averages, and laying out and printing the tables.
+- Reading CSV and options, giving each episode its row's date, grouping rows into shows, and today's
+  date when there's no `--on`.
+- Which shows get a row in either table, which scores go in which row and column, their averages,
+  the headings, and laying out and printing the tables.
 
 Nothing is proved about the Python, which runs in a sandbox. What it calls a trailer is tested, as
 are its labels, its dates and its need for three release days, and that deleting later episodes from
