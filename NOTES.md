@@ -1,9 +1,20 @@
 # Notes
 
-## Open question
-Should a lone extra soon after a season's finale leave the show between seasons? Today it counts as
-part of that season, unless it comes a whole break later. So a weekly show with a bonus ten days
-after its finale is "in season" again, is promised next week's episode, and loses its return date.
+## Open questions
+1. Should a lone extra soon after a season's finale leave the show between seasons? Today it counts
+   as part of that season, unless it comes a whole break later. So a weekly show with a bonus ten
+   days after its finale is "in season" again and is promised next week's episode. It gets no return
+   date for that break or the next two. Ignoring it would miss a last episode that was only late.
+2. Is an episode 4 to 10 days before a weekly show's return an extra, or its premiere out early or
+   late? Today it's the premiere. If it was an extra, the finale can be called a week early, and the
+   return date is wrong or missing. Even a real premiere that's two or three days out moves the
+   return date by a week. The feed's `bonus` type could settle this and question 1, but the new
+   version is only given days.
+3. Should a few short bursts count as evidence? A show that has only ever posted on one Friday,
+   Saturday and Sunday in each of two years is "Fridays, Saturdays and Sundays", and is promised
+   next Friday. Today a break counts toward the three weeks of releases that a show needs.
+4. Should the old filter be widened? With no type, "Trailer - Season 2" and "Season 2 Trailer: The
+   Return" count as releases, and "Reacting to the Dune trailer" doesn't. SPEC.md says to keep it.
 
 ## Rules that must always hold
 1. A prediction never uses an episode released after the date it was made for.
