@@ -1,19 +1,10 @@
 # Notes
 
 ## Open questions
-1. Should a lone extra soon after a season's finale leave the show between seasons? Today it counts
-   as part of that season, unless it comes a whole break later. So a weekly show with a bonus ten
-   days after its finale is "in season" again and is promised next week's episode. It gets no return
-   date for that break or the next two. Ignoring it would miss a last episode that was only late.
-2. Is an episode 4 to 10 days before a weekly show's return an extra, or its premiere out early or
-   late? Today it's the premiere. If it was an extra, the finale can be called a week early, and the
-   return date is wrong or missing. Even a real premiere that's two or three days out moves the
-   return date by a week. The feed's `bonus` type could settle this and question 1, but the new
-   version is only given days.
-3. Should a few short bursts count as evidence? A show that has only ever posted on one Friday,
+1. Should a few short bursts count as evidence? A show that has only ever posted on one Friday,
    Saturday and Sunday in each of two years is "Fridays, Saturdays and Sundays", and is promised
    next Friday. Today a break counts toward the three weeks of releases that a show needs.
-4. Should the old filter be widened? With no type, "Trailer - Season 2" and "Season 2 Trailer: The
+2. Should the old filter be widened? With no type, "Trailer - Season 2" and "Season 2 Trailer: The
    Return" count as releases, and "Reacting to the Dune trailer" doesn't. SPEC.md says to keep it.
 
 ## Rules that must always hold
@@ -25,10 +16,13 @@
 5. The new version never promises a date that has passed, or one that contradicts its label.
 6. A trailer never counts as a release, and the directory's own filter says what a trailer is.
 7. Both versions are scored on the same questions, and keeping quiet never counts as being right.
+8. Adding or removing a bonus episode never changes the new version's label or date for a show on
+   any day.
 
 ## Other rules
 Both versions:
-- Rules 1 to 3 bind the old version too, and both get the same release days.
+- Rules 1 to 3 bind the old version too. It gets every release day, and the new version only those
+  with a regular episode, as README.md says.
 - A release day is the publisher's: the date as the feed writes it, whatever its offset from UTC.
 - A prediction is made for the day on which the listener asks. That day's episodes are known, and
   the prediction is of the first release day after it.

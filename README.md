@@ -72,6 +72,16 @@ with extras in each, took 2 seconds, and 900 took 36.
 The old version is directory/release_schedule.py, and the new one starts in src/new_version.stet.
 NOTES.md has the thresholds that each uses.
 
+## Bonus episodes
+The new version goes by regular episodes alone. Its label and date are what they'd be without the
+rows whose type is `bonus`, whatever its capitals or the spaces around it. A day with both kinds is
+one regular release day, and a show with only bonuses has "Too few releases". The old version counts
+bonuses, and so does `score`: a bonus day is asked about, and can be the right answer.
+
+Only the type makes a bonus, never the title. An unmarked extra can't be told from an early or late
+episode. Soon after a finale, it puts the show back in season, and can cost it its return dates.
+Just before a premiere, it can have the finale called a week early. The cure is to mark it `bonus`.
+
 ## Coming back from a break
 A weekly show keeps its label over a break if all of these hold. Monday stands for any one weekday.
 - It had three Monday releases, each under 28 days after the one before.
@@ -93,6 +103,10 @@ The proofs start from each show's episodes as they were read, and are about runs
   episode up to the date is left out only if the filter called it a trailer. Each day is there once,
   however many episodes it had. So later episodes, repeated ones and their order can't change a
   history, as long as the filter always gives the same answer for the same title and type.
+- **Bonuses.** The new version's history has just those of the days that had an episode which was
+  neither a trailer nor a bonus. So, with that same filter, adding or removing a bonus can't change
+  its label or date, in `labels` or in `score`. From "Evidence" to "Labels", a release day is one of
+  those regular days.
 - **Patterns.** Each pattern covers just the dates that it should, by the standard library's
   calendar.
 - **Evidence.** The new version finds too few releases exactly when a show has under six release
@@ -111,14 +125,16 @@ The proofs start from each show's episodes as they were read, and are about runs
   month. It ends "on a break" or "between seasons" exactly when the show is on a break, and one that
   ends "on a break" has no date. The table that `labels` lays out has each version's label beside
   its own date. The old version's are the ones that Python gave, if it gave any.
-- **Scoring.** Each release day but the last is asked about once, and its answer is the next release
-  day. Each version is scored on the date that it gave for that day, which for the old one is
-  Python's, if it's in the years 0 to 9999. A version is counted right only when it named that day,
-  and wrong when it named another. Both versions' misses are added up over the same questions.
+- **Scoring.** Each release day but the last is asked about once, bonus days included, and its
+  answer is the next release day of either kind. Each version is scored on the date that it gave for
+  that day, which for the old one is Python's, if it's in the years 0 to 9999. A version is counted
+  right only when it named that day, and wrong when it named another. Both versions' misses are
+  added up over the same questions.
 
 ## What's only tested
 - That the right pattern is fitted, or any at all, and that a show keeps its pattern only under the
   conditions above. Both are compared with plain models on made-up untidy shows.
+- Which spellings of a type make a bonus, and that a title never does.
 - Which shows have seasons, when each starts and ends, and which of the pattern's days a return
   is on.
 - That a label names no more days than its pattern has, and whether it says "in season".

@@ -1,8 +1,9 @@
 // Reads and writes a directory's feeds as CSV, which has a row for each episode.
 import csv
 import time { Date, Timestamp }
+import unicode
 import ./calendar { Day }
-import ./history { History }
+import ./history { Histories, History }
 import ./old_version { OldVersion }
 
 pub data Episode { day: Day, title: Text, episode_type: Text = "" }
@@ -92,13 +93,16 @@ pub fn to_csv(shows: [Show]) -> Text {
   writer.take_text()
 }
 
+// Only the type makes a bonus, never the title.
+fn Episode.is_bonus(self) -> Bool { unicode.trim(@episode_type).equals_no_case_ascii("bonus") }
+
 // Returns what was known of the show on that day, without its trailers.
-pub fn Show.history(self, today: Day) -> History {
-  claim if succeeds { result.today == today }
+pub fn Show.histories(self, today: Day) -> Histories {
+  claim if succeeds { result.all.today == today }
 
   // A trailer never counts as a release, and nothing else that was posted by then is left out.
   claim if succeeds {
-    every day in result.days {
+    every day in result.all.days {
       any episode in @episodes {
         episode.day == day
           and OldVersion.is_trailer(episode.title, episode.episode_type) returned false
@@ -109,15 +113,37 @@ pub fn Show.history(self, today: Day) -> History {
   claim if succeeds {
     every episode in @episodes {
       episode.day > today
-        or result.days.has(episode.day)
+        or result.all.days.has(episode.day)
         or OldVersion.is_trailer(episode.title, episode.episode_type) returned true
     }
   }
 
-  // The two claims above, in the form that `only_the_episodes_so_far_matter` needs.
+  // A day is regular exactly when it had an episode that was neither a trailer nor a bonus.
+  claim if succeeds {
+    every day in result.regular.days {
+      any episode in @episodes {
+        episode.day == day
+          and not episode.is_bonus()
+          and OldVersion.is_trailer(episode.title, episode.episode_type) returned false
+      }
+    }
+  }
+
+  claim if succeeds {
+    every episode in @episodes {
+      episode.day > today
+        or episode.is_bonus()
+        or result.regular.days.has(episode.day)
+        or OldVersion.is_trailer(episode.title, episode.episode_type) returned true
+    }
+  }
+
+  // The four claims above, in the form that the proofs below need.
   claim if succeeds {
     every trailers: List<Trailer> {
-      if filter_agrees_with(trailers) { @has_history(result, trailers) }
+      if filter_agrees_with(trailers) {
+        @has_history(result.all, trailers) and @has_regular_history(result.regular, trailers)
+      }
     }
   }
 
@@ -133,13 +159,35 @@ pub fn Show.history(self, today: Day) -> History {
     )
   }
 
-  var posted = List<Day>()
-  for episode in @episodes {
+  var regular = List<Day>(), bonuses = List<Day>()
+  for at, episode in @episodes {
+    invariant every day in regular {
+      any seen in @episodes {
+        seen.day == day
+          and not seen.is_bonus()
+          and OldVersion.is_trailer(seen.title, seen.episode_type) returned false
+      }
+    }
+
+    invariant every day in bonuses {
+      any seen in @episodes {
+        seen.day == day and OldVersion.is_trailer(seen.title, seen.episode_type) returned false
+      }
+    }
+
+    invariant every seen in @episodes[..at] {
+      seen.day > today
+        or regular.has(seen.day)
+        or (seen.is_bonus() and bonuses.has(seen.day))
+        or OldVersion.is_trailer(seen.title, seen.episode_type) returned true
+    }
+
     if episode.day > today { continue }
-    if not OldVersion.is_trailer(episode.title, episode.episode_type) { posted.push(episode.day) }
+    if OldVersion.is_trailer(episode.title, episode.episode_type) { continue }
+    if episode.is_bonus() { bonuses.push(episode.day) } else { regular.push(episode.day) }
   }
 
-  History(posted, today)
+  Histories(regular, bonuses, today)
 }
 
 // A list of these stands for a filter whose answer depends on nothing but the title and the type.
@@ -169,6 +217,20 @@ spec fn Show.released_on(self, day: Day, trailers: [Trailer]) -> Bool {
   }
 }
 
+spec fn Show.has_regular_history(self, known: History, trailers: [Trailer]) -> Bool {
+  every day: Day {
+    known.days.has(day) == (day <= known.today and @released_regular_on(day, trailers))
+  }
+}
+
+spec fn Show.released_regular_on(self, day: Day, trailers: [Trailer]) -> Bool {
+  any episode in @episodes {
+    episode.day == day
+      and not episode.is_bonus()
+      and not is_among(trailers, episode.title, episode.episode_type)
+  }
+}
+
 // Adding or removing later rows, repeating a row or reordering a feed doesn't change a history.
 pub proof fn only_the_episodes_so_far_matter(
   show: Show,
@@ -185,6 +247,31 @@ pub proof fn only_the_episodes_so_far_matter(
 
   require every episode in other.episodes {
     episode.day > known.today or show.episodes.has(episode)
+  }
+
+  claim known == other_known
+
+  same_members_sorted(known.days, other_known.days, (a, b) => a < b)
+}
+
+// Nor does any of that change the history that the new version gets, and neither does adding or
+// removing a bonus.
+pub proof fn only_the_regular_episodes_matter(
+  show: Show,
+  other: Show,
+  known: History,
+  other_known: History,
+  trailers: [Trailer],
+) {
+  require known.today == other_known.today
+  require show.has_regular_history(known, trailers)
+  require other.has_regular_history(other_known, trailers)
+  require every episode in show.episodes {
+    episode.day > known.today or episode.is_bonus() or other.episodes.has(episode)
+  }
+
+  require every episode in other.episodes {
+    episode.day > known.today or episode.is_bonus() or show.episodes.has(episode)
   }
 
   claim known == other_known

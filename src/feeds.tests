@@ -70,16 +70,18 @@ test "a history leaves out trailers, and the filter never sees a later episode" 
     ],
   }
 
-  expect show.history(21).days == [8]
+  expect show.histories(21).all.days == [8]
   expect OldVersion.is_trailer.calls.all(call => call.args.title != "Three")
 }
 
-table Posting    | title: Str    | episode_type: Str | is_release: Bool {
-  plain          | "One"         | ""                | true
-  titled_trailer | "Trailer"     | ""                | false
-  typed_trailer  | "One"         | "trailer"         | false
-  typed_full     | "Trailer"     | "full"            | true
-  typed_bonus    | "Coming soon" | "bonus"           | true
+table Posting    | title: Str    | episode_type: Str | is_release: Bool | is_regular: Bool {
+  plain          | "One"         | ""                | true             | true
+  titled_trailer | "Trailer"     | ""                | false            | false
+  typed_trailer  | "One"         | "trailer"         | false            | false
+  typed_full     | "Trailer"     | "full"            | true             | true
+  typed_bonus    | "Coming soon" | "bonus"           | true             | false
+  titled_bonus   | "Bonus"       | ""                | true             | true
+  unknown_type   | "One"         | "bonus episode"   | true             | true
 }
 
 // With so few days, a trailer often shares one with a release, and later rows come before earlier.
@@ -93,14 +95,18 @@ test "a history has just the days so far that had something other than a trailer
     Episode { day: posted, title: posting.title, episode_type: posting.episode_type }
   })
 
-  var expected = List<Day>()
+  var expected = List<Day>(), regular = List<Day>()
   for past in 0..=today {
     if rows.any(((posted, posting)) => posted == past and posting.is_release) {
       expected.push(past)
     }
+
+    if rows.any(((posted, posting)) => posted == past and posting.is_regular) { regular.push(past) }
   }
 
-  expect Show { name: "Tides", episodes }.history(today).days == expected
+  known = Show { name: "Tides", episodes }.histories(today)
+  expect known.all.days == expected
+  expect known.regular.days == regular
 }
 
 test "damaged input is read or refused, and never panics" (position: u16, new_byte: u8?) {
@@ -113,7 +119,7 @@ test "damaged input is read or refused, and never panics" (position: u16, new_by
 
 test "a column named Type still marks a trailer" {
   shows = parse("show,published,title,Type\nTides,2026-01-05,Introducing Tides,trailer\n")
-  expect shows[0].history(day("2026-01-05")).days == []
+  expect shows[0].histories(day("2026-01-05")).all.days == []
 }
 
 test "a header may have spaces after its commas, as a row may" {

@@ -36,3 +36,28 @@ pub proof fn only_the_days_so_far_matter(posted: [Day], other: [Day], today: Day
 
   claim History(posted, today) == History(other, today)
 }
+
+// One show on one day. The old version and the questions in a replay go by `all` of its release
+// days, and the new version by those that had a `regular` episode, which is any but a bonus.
+pub type Histories { pub readonly all: History, pub readonly regular: History }
+  claim @regular.today == @all.today
+  claim every day in @regular.days { @all.days.has(day) }
+
+pub fn Histories.new(regular: [Day], bonuses: [Day], today: Day) -> Histories {
+  claim result.all.today == today
+  claim every day: Day {
+    result.regular.days.has(day) == (regular.has(day) and day <= today)
+  }
+
+  claim every day: Day {
+    result.all.days.has(day) == ((regular.has(day) or bonuses.has(day)) and day <= today)
+  }
+
+  Histories { all: History(regular + bonuses, today), regular: History(regular, today) }
+}
+
+pub fn Histories.rewound_to(self, earlier: Day) -> Histories {
+  require earlier <= @all.today
+
+  Histories { all: @all.rewound_to(earlier), regular: @regular.rewound_to(earlier) }
+}

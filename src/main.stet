@@ -33,19 +33,19 @@ Command is cli.Cli
 Input is cli.Cli { file as "FEEDS", on as "--on DATE" }
 
 // Neither Python nor the new version is asked anything, except by these two functions.
-claim never uses OldVersion except [Show.history, versions.predict]
+claim never uses OldVersion except [Show.histories, versions.predict]
 claim never uses new_version.forecast except [versions.predict]
 
 // Whatever the command, no prediction is made from a release after the date given by --on.
 claim before versions.predict(known) {
   any cli.read<Command>(_, _, _, _, _) returned command {
     if command.last_day() is some(last_day) {
-      every day in known.days { day <= last_day }
+      every day in known.all.days + known.regular.days { day <= last_day }
     }
   }
 }
 
-claim before Show.history(_, today) {
+claim before Show.histories(_, today) {
   any cli.read<Command>(_, _, _, _, _) returned command {
     if command.last_day() is some(last_day) { today == last_day }
   }

@@ -35,7 +35,7 @@ pub fn labels(shows: [Show], today: Day) -> Text {
 fn label_row(show: Show, today: Day) -> List<Text> {
   // Both versions are asked about this show's history on this day, and about nothing else.
   claim before versions.predict(known) {
-    last Show.history(show, today) returned found and found == known
+    last Show.histories(show, today) returned found and found == known
   }
 
   // Each label is printed beside its own version's date.
@@ -49,7 +49,7 @@ fn label_row(show: Show, today: Day) -> List<Text> {
       and shows_day(result[4], both.by_new.next_day)
   }
 
-  both = versions.predict(show.history(today))
+  both = versions.predict(show.histories(today))
   [
     show.name,
     both.by_old.label,
@@ -79,7 +79,7 @@ const score_key = """
 pub fn scores(shows: [Show], today: Day) -> Text {
   // Only a show's history on that day is replayed.
   claim before scoring.replay(known) {
-    last Show.history(_, today) returned found and found == known
+    last Show.histories(_, today) returned found and found == known
   }
 
   var rows: List<List<Text>> = [
@@ -92,7 +92,7 @@ pub fn scores(shows: [Show], today: Day) -> Text {
   var all_trials = List<Trial>()
   for show in shows {
     if not show.has_posted_by(today) { continue }
-    trials = scoring.replay(show.history(today))
+    trials = scoring.replay(show.histories(today))
     rows.push(score_row(show.name, scoring.score(trials)))
     all_trials.append(trials)
   }

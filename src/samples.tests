@@ -11,7 +11,7 @@ expect shows(1) != shows(2)
 
 test "the new version gives each sample the label that it was made for" {
   today = day("2026-09-15")
-  labels = shows(1).map(show => (show.name, versions.predict(show.history(today)).by_new.label))
+  labels = shows(1).map(show => (show.name, versions.predict(show.histories(today)).by_new.label))
   expect labels == [
     ("All at Once", "Too few releases"),
     ("Book Club", "Monthly on the first Sunday"),
@@ -30,7 +30,7 @@ test "the new version gives each sample the label that it was made for" {
 }
 
 test "over all the samples, the new version is right more often, wrong less often, and nearer" {
-  trials = shows(each(1, 2, 3)).flat_map(show => scoring.replay(show.history(last_day)))
+  trials = shows(each(1, 2, 3)).flat_map(show => scoring.replay(show.histories(last_day)))
   total = scoring.score(trials)
   expect total.new_tally.right > total.old_tally.right
   expect total.new_tally.wrong * 2 < total.old_tally.wrong

@@ -1,6 +1,6 @@
 // Replays a show's history, and checks each version's predictions against what came next.
 import ./calendar { Day }
-import ./history { History }
+import ./history { Histories }
 import ./new_version
 import ./old_version { OldVersion }
 import ./versions
@@ -8,31 +8,31 @@ import ./versions
 pub data Trial { made_on: Day, actual: Day, by_old: Day?, by_new: Day? }
 
 // Asks both versions at the end of each release day but the last, whose answer isn't known yet.
-pub fn replay(history: History) -> List<Trial> {
+pub fn replay(known: Histories) -> List<Trial> {
   // Every release day but the first is the answer to one trial, made on the release day before it.
-  claim if succeeds { result.size == max(history.days.size - 1, 0) }
+  claim if succeeds { result.size == max(known.all.days.size - 1, 0) }
   claim if succeeds {
     every i, trial in result {
-      trial.made_on == history.days[i] and trial.actual == history.days[i + 1]
+      trial.made_on == known.all.days[i] and trial.actual == known.all.days[i + 1]
     }
   }
 
   // Neither version is told of a release after the day on which its trial is made.
   claim if succeeds {
     every trial in result {
-      trial.by_new == new_version.forecast(history.rewound_to(trial.made_on)).next_day()
+      trial.by_new == new_version.forecast(known.regular.rewound_to(trial.made_on)).next_day()
     }
   }
 
   claim before OldVersion.schedule(days) {
-    every day in days { day <= history.days[OldVersion.schedule.calls.size] }
+    every day in days { day <= known.all.days[OldVersion.schedule.calls.size] }
   }
 
   // Python is asked once for each trial, with all the days so far, and is scored on what it said.
   claim if succeeds { OldVersion.schedule.calls.size == result.size }
   claim before OldVersion.schedule(days) {
-    days
-      == history.rewound_to(history.days[OldVersion.schedule.calls.size]).days.map(day => Int(day))
+    days == known.all.rewound_to(known.all.days[OldVersion.schedule.calls.size]).days
+      .map(day => Int(day))
   }
 
   claim if succeeds {
@@ -43,14 +43,14 @@ pub fn replay(history: History) -> List<Trial> {
   }
 
   var trials = List<Trial>()
-  for index in 1..history.days.size {
+  for index in 1..known.all.days.size {
     invariant OldVersion.schedule.calls.size == index - 1
 
-    made_on = history.days[index - 1]
-    both = versions.predict(history.rewound_to(made_on))
+    made_on = known.all.days[index - 1]
+    both = versions.predict(known.rewound_to(made_on))
     trials.push(Trial {
       made_on,
-      actual: history.days[index],
+      actual: known.all.days[index],
       by_old: both.by_old.next_day,
       by_new: both.by_new.next_day,
     })

@@ -1,12 +1,12 @@
 import ./old_version { OldSchedule, OldVersion }
 
 test "a show with one release day has nothing to score" {
-  expect replay(History([], 9)) == []
-  expect replay(History([3, 3, 10], 9)) == []
+  expect replay(Histories([], [], 9)) == []
+  expect replay(Histories([3, 3, 10], [], 9)) == []
 }
 
 test "each version is asked on each release day, and told nothing later" {
-  expect replay(History([0, 7, 14, 21, 28, 35, 112, 119], 200)) == [
+  expect replay(Histories([0, 7, 14, 21, 28, 35, 112, 119], [], 200)) == [
     Trial { made_on: 0, actual: 7, by_old: none, by_new: none },
     Trial { made_on: 7, actual: 14, by_old: none, by_new: none },
     Trial { made_on: 14, actual: 21, by_old: 21, by_new: none },
@@ -42,6 +42,6 @@ test "the old version is scored on the day that Python names, if the calendar ha
   named =
     each(calendar.first_day - 1, calendar.first_day, 0, calendar.last_day, calendar.last_day + 1)
   OldVersion.schedule.answer_next(OldSchedule { label: "Weekly", next_day: named })
-  expect replay(History([0, 7], 7))
+  expect replay(Histories([0, 7], [], 7))
     == [Trial { made_on: 0, actual: 7, by_old: Day.of(named), by_new: none }]
 }

@@ -1,16 +1,16 @@
-// The one place that asks the two versions about a show, so that both get the same history.
+// The one place that asks the two versions about a show, so that both are asked on the same day.
 import ./calendar { Day }
-import ./history { History }
+import ./history { Histories, History }
 import ./new_version
 import ./old_version { OldSchedule, OldVersion }
 
 pub data Prediction { label: Text, next_day: Day? }
 pub data Predictions { by_old: Prediction, by_new: Prediction }
 
-pub fn predict(history: History) -> Predictions {
+pub fn predict(known: Histories) -> Predictions {
   claim if succeeds { OldVersion.schedule.calls.size == 1 }
   claim before OldVersion.schedule(days) {
-    OldVersion.schedule.calls.size == 0 and days == history.days.map(day => Int(day))
+    OldVersion.schedule.calls.size == 0 and days == known.all.days.map(day => Int(day))
   }
 
   claim fails == OldVersion.schedule failed _
@@ -20,13 +20,13 @@ pub fn predict(history: History) -> Predictions {
     last OldVersion.schedule returned answer and is_from(result.by_old, answer)
   }
 
-  // The new version's label and date come from one forecast.
+  // The new version's label and date come from one forecast, which knows of no bonus.
   claim if succeeds {
-    result.by_new.next_day == new_version.forecast(history).next_day()
-      and result.by_new.label == new_version.forecast(history).label()
+    result.by_new.next_day == new_version.forecast(known.regular).next_day()
+      and result.by_new.label == new_version.forecast(known.regular).label()
   }
 
-  Predictions { by_old: old_prediction(history), by_new: new_prediction(history) }
+  Predictions { by_old: old_prediction(known.all), by_new: new_prediction(known.regular) }
 }
 
 pub spec fn is_from(prediction: Prediction, answer: OldSchedule?) -> Bool {

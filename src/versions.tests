@@ -51,14 +51,14 @@ test "the new version ignores a bonus, and all else takes it for a full episode"
   unmarked = Show { name: "Tides", episodes: regular + as_full }
 
   today = rng.below(last_day)
-  expect predict(marked.history(today)) == Predictions {
-    by_old: predict(unmarked.history(today)).by_old,
-    by_new: predict(without.history(today)).by_new,
+  expect predict(marked.histories(today)) == Predictions {
+    by_old: predict(unmarked.histories(today)).by_old,
+    by_new: predict(without.histories(today)).by_new,
   }
 
-  expected = scoring.replay(unmarked.history(last_day)).map(trial => {
-    scoring.Trial { ..trial, by_new: predict(without.history(trial.made_on)).by_new.next_day }
+  expected = scoring.replay(unmarked.histories(last_day)).map(trial => {
+    scoring.Trial { ..trial, by_new: predict(without.histories(trial.made_on)).by_new.next_day }
   })
 
-  expect scoring.replay(marked.history(last_day)) == expected
+  expect scoring.replay(marked.histories(last_day)) == expected
 }
