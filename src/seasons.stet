@@ -74,13 +74,13 @@ pub fn outlook(days: [Day], pattern: Pattern, today: Day) -> Outlook {
 
   seasons = split(days, pattern)
   spans =
-    seasons.filter(season => not is_bonus(season, pattern)).map(season => span(season, pattern))
+    seasons.filter(season => not is_extra(season, pattern)).map(season => span(season, pattern))
   current = spans.last() else panic("a season has a day on the pattern")
 
-  // Only a bonus episode can come after the current season.
+  // Only an extra can come after the current season.
   prove if days.is_sorted() {
     every season in seasons {
-      if not is_bonus(season, pattern) {
+      if not is_extra(season, pattern) {
         every day in season { day <= current.last }
       }
     }
@@ -107,12 +107,12 @@ pub fn outlook(days: [Day], pattern: Pattern, today: Day) -> Outlook {
 }
 
 // A lone episode in the middle of a break doesn't start a season, unless it's on the usual day.
-fn is_bonus(season: Season, pattern: Pattern) -> Bool {
+fn is_extra(season: Season, pattern: Pattern) -> Bool {
   season.size == 1 and not pattern.in_any_season().has_slot(season[0])
 }
 
 // Nor does one that comes late in the break, which `split` can't tell from the season after it.
-fn starts_with_bonus(season: Season, pattern: Pattern) -> Bool {
+fn starts_with_extra(season: Season, pattern: Pattern) -> Bool {
   [first, second, ..] = season else return false
   usual = pattern.in_any_season()
   not usual.has_slot(first)
@@ -129,7 +129,7 @@ fn may_be_premiere(release: Day, second: Day, pattern: Pattern) -> Bool {
 }
 
 fn span(season: Season, pattern: Pattern) -> Span {
-  start = if starts_with_bonus(season, pattern) { 1 } else { 0 }
+  start = if starts_with_extra(season, pattern) { 1 } else { 0 }
   Span { first: season[start], last: season[season.size - 1], releases: season.size - start }
 }
 

@@ -79,9 +79,9 @@ test "uneven seasons or breaks foretell nothing" {
   expect outlook(days, mondays, day("2026-05-01")) == resting
 }
 
-test "a bonus episode doesn't end a break" {
-  bonus = day("2026-04-30")
-  expect outlook(three_seasons(8) + [bonus], mondays, bonus).back_on == day("2026-07-06")
+test "a lone extra doesn't end a break" {
+  extra = day("2026-04-30")
+  expect outlook(three_seasons(8) + [extra], mondays, extra).back_on == day("2026-07-06")
 }
 
 test "a show that has run for over a year no longer has seasons" {
