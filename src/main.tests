@@ -298,6 +298,31 @@ test "a bonus day is still a question and an answer in the scores" with scenario
     """)
 }
 
+fn festival() -> List<Day> {
+  series("2025-06-13", 3, gap: 1) + series("2026-06-12", 3, gap: 1)
+}
+
+test "two short bursts aren't a schedule, however far apart they are" with scenarios {
+  scattered =
+    "01-09 02-21 04-01 05-16 07-02 08-14 10-07 11-21".words().map(date => day("2024-{date}"))
+  june = series("2026-06-07", 8, gap: 1)
+  shows = [
+    ("Festival", festival()),
+    ("Twenty", series("2026-04-01", 7, gap: 1) + june),
+    ("TwentyOne", series("2026-04-01", 8, gap: 1) + june),
+    ("Scattered", scattered + festival()),
+  ]
+
+  expect_report("labels --on 2026-06-14", shows, """
+    Show       Old label   Old next    New label           New next
+    Festival   Occasional  2026-08-26  Too few releases    -
+    Scattered  Occasional  2026-08-26  No steady schedule  -
+    Twenty     Daily       2026-06-15  Too few releases    -
+    TwentyOne  Daily       2026-06-15  Daily               2026-06-15
+
+    """)
+}
+
 test "a show's name can't control the terminal" with scenarios {
   with_tool(() => {
     printed =
