@@ -21,6 +21,11 @@ pub fn find_pattern(days: [Day]) -> Pattern? {
 
   claim if result is some(pattern) { days.last_items(3).any(day => pattern.has_slot(day)) }
 
+  // Older releases can't make up for too little evidence among the latest.
+  claim if result is not none {
+    any size in [24, 12, 6] { days_of_evidence(days.last_items(size)) >= 21 }
+  }
+
   for size in windows {
     window = days.last_items(size)
     if not is_enough_evidence(window) { continue }
@@ -35,6 +40,11 @@ pub fn find_pattern(days: [Day]) -> Pattern? {
 
 pub fn is_enough_evidence(days: [Day]) -> Bool {
   days.size >= min_release_days and days[days.size - 1] - days[0] >= min_span_days
+}
+
+// Time off counts for a week at most.
+pub spec fn days_of_evidence(days: [Day]) -> Int {
+  range_list(1, days.size).sum(i => min(days[i] - days[i - 1], 7))
 }
 
 fn candidates(days: [Day]) -> List<Pattern> {

@@ -186,11 +186,17 @@ fn model_accuracy(pattern: Pattern, window: [Day]) -> F64? {
   F64(kept) / F64(window.size + missed)
 }
 
+// Counts the days, up to the latest release, that came at most a week after an earlier one.
+fn model_days_covered(window: [Day]) -> Int {
+  covered = Set.of(window.flat_map(release => List.filled_by(7, i => release + 1 + i)))
+  covered.count(later => later <= window[window.size - 1])
+}
+
 // Returns the most accurate patterns, of which there are several if they tie.
 fn model_best(days: [Day]) -> List<Pattern> {
   for size in [24, 12, 6] {
     window = days.last_items(size)
-    if window.size < 6 or window[window.size - 1] - window[0] < 21 { continue }
+    if window.size < 6 or model_days_covered(window) < 21 { continue }
 
     usual = model_weekdays(window)
     tried = every_pattern()
@@ -238,16 +244,31 @@ fn untidy_show(edit rng: random.Rng) -> List<Day> {
   Set.of(days).keys().sorted()
 }
 
+fn expect_fitted_as_the_rules_say(days: [Day]) {
+  best = model_best(days)
+  match find_pattern(days) {
+    // `every_pattern` has one of each fortnightly pattern's slots.
+    some(:fortnightly(slot)) => expect best.has(:fortnightly((slot + 7).floor_mod(14) - 7))
+    some(found) => expect best.has(found)
+    none => expect best == []
+  }
+}
+
 test "an untidy show is fitted as the rules say" {
   var rng = random.new(each(0..20))
-  for _ in 0..200 {
-    days = untidy_show(edit rng)
-    best = model_best(days)
-    match find_pattern(days) {
-      // `every_pattern` has one of each fortnightly pattern's slots.
-      some(:fortnightly(slot)) => expect best.has(:fortnightly((slot + 7).floor_mod(14) - 7))
-      some(found) => expect best.has(found)
-      none => expect best == []
+  for _ in 0..200 { expect_fitted_as_the_rules_say(untidy_show(edit rng)) }
+}
+
+test "a show that posts in bursts is fitted as the rules say" {
+  var rng = random.new(each(0..5))
+  for _ in 0..100 {
+    var days = List<Day>()
+    longest_burst = rng.between(2, 12)
+    for burst in 0..rng.between(2, 8) {
+      first = day(monday) + 70 * burst + rng.below(2)
+      days.append(List.filled_by(rng.between(2, longest_burst), i => first + i))
     }
+
+    expect_fitted_as_the_rules_say(days)
   }
 }

@@ -16,7 +16,7 @@ pub fn forecast(history: History) -> Forecast uses nothing {
   // A show with too little evidence gets no schedule, and no other show is told that it has too
   // little.
   claim (result is :too_little_evidence)
-    == (history.days.size < 6 or history.days[history.days.size - 1] - history.days[0] < 21)
+    == (history.days.size < 6 or fitting.days_of_evidence(history.days) < 21)
   claim if result is :scheduled(schedule) {
     history.days.count(day => schedule.pattern.in_any_season().has_slot(day)) >= 6
   }

@@ -63,6 +63,18 @@ test "fifty episodes on two days aren't evidence" {
   expect summary(days, "2026-02-03") == "Too few releases"
 }
 
+type DayOfBurst = Int where 0 <= it <= 6
+
+test "two busy weeks are never enough, whatever the time between them or since" (
+  first_week: List<DayOfBurst>,
+  second_week: List<DayOfBurst>,
+  apart: u16,
+  quiet: u16,
+) {
+  days = first_week.map(offset => Day(offset)) + second_week.map(offset => Day(offset + apart))
+  expect forecast(History(days, Int(apart) + 6 + quiet)) is :too_little_evidence
+}
+
 test "the calendar's ends" {
   expect summary(series("0000-01-03", 6), "0000-02-07") == "Weekly on Mondays: 0000-02-14"
   expect summary(series("9999-11-22", 6), "9999-12-31") == "Weekly on Mondays"
