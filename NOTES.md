@@ -1,16 +1,13 @@
 # Notes
 
 ## Open questions
-1. Should a few short bursts count as evidence? A show that has only ever posted on one Friday,
-   Saturday and Sunday in each of two years is "Fridays, Saturdays and Sundays", and is promised
-   next Friday. Today a break counts toward the three weeks of releases that a show needs.
-2. Should the old filter be widened? With no type, "Trailer - Season 2" and "Season 2 Trailer: The
+1. Should the old filter be widened? With no type, "Trailer - Season 2" and "Season 2 Trailer: The
    Return" count as releases, and "Reacting to the Dune trailer" doesn't. SPEC.md says to keep it.
 
 ## Rules that must always hold
 1. A prediction never uses an episode released after the date it was made for.
 2. Several episodes posted on one day count as one release day.
-3. A show with too little evidence gets no promised schedule.
+3. A show with too little evidence gets no promised schedule, and time off counts for a week at most.
 4. A weekly show that comes back from a break on its usual day is still weekly on that day. README.md
    says which shows that covers. Keeping a label is bound by rules 1 and 3 too.
 5. The new version never promises a date that has passed, or one that contradicts its label.
@@ -27,7 +24,7 @@ Both versions:
 - A prediction is made for the day on which the listener asks. That day's episodes are known, and
   the prediction is of the first release day after it.
 - Enough evidence is three release days for the old version. For the new one, it's six that keep to
-  one pattern, and three weeks of releases.
+  one pattern, and three weeks of releases, toward which each gap counts for seven days at most.
 
 The old version:
 - A feed's type of `full`, `bonus` or `trailer` is believed. Otherwise a trailer is known by a title
@@ -42,9 +39,10 @@ The new version:
   fourth or last weekday. A month that's too short for the date uses its last day. Any other rhythm,
   such as every ten days, is "No steady schedule".
 - Unless a show keeps its pattern by rule 4, it fits the latest 24 release days, or failing that 12,
-  or 6. Three quarters of them have to be on the pattern, and three quarters of the pattern's days
-  have to have a release. One gap counts for two missed days at most, and a break for one. The most
-  accurate pattern wins.
+  or 6. They have to be enough evidence by themselves. Three quarters of them have to be on the
+  pattern, and three quarters of the pattern's days have to have a release. One gap counts for two
+  missed days at most, and a break for one. The most accurate pattern wins.
+- A show with six release days and three weeks in all, but no pattern, is "No steady schedule".
 - Only one set of weekdays is tried: those used more than once, and at least half as often as the
   commonest.
 - In a tie, weekdays win, and then the pattern that the later release is on. After that the order is

@@ -110,9 +110,11 @@ The proofs start from each show's episodes as they were read, and are about runs
 - **Patterns.** Each pattern covers just the dates that it should, by the standard library's
   calendar.
 - **Evidence.** The new version finds too few releases exactly when a show has under six release
-  days, or they span under three weeks. Any other show is "Inactive" exactly when it has been quiet
-  for over 365 days. It names a pattern only if six release days fall on it (for a fortnightly one,
-  on its weekday), and one of the latest three does. Those six may be from any time in its history.
+  days, or their gaps add up to under three weeks, with each counted as seven days at most. Any
+  other show is "Inactive" exactly when it has been quiet for over 365 days. It names a pattern only
+  if six release days fall on it (for a fortnightly one, on its weekday), and one of the latest
+  three does. Those six may be from any time in its history. A pattern is fitted only if the latest
+  24, 12 or 6 release days have three weeks by that same count.
 - **Coming back.** A show that meets the conditions above has the weekly pattern for its weekday,
   as long as it hasn't been quiet for over 365 days.
 - **Breaks.** A show with a pattern is on a break once it has been quiet for that pattern's shortest

@@ -4,7 +4,8 @@ import ./patterns { Pattern, WeekOfMonth, Weekdays }
 import ./seasons
 
 const min_release_days = 6
-const min_span_days = 21
+const min_evidence_days = 21
+const max_evidence_per_gap = 7
 
 // How many of the latest release days to fit. The longest window rides out a few odd weeks, and
 // the shorter ones find a schedule that has changed.
@@ -39,12 +40,28 @@ pub fn find_pattern(days: [Day]) -> Pattern? {
 }
 
 pub fn is_enough_evidence(days: [Day]) -> Bool {
-  days.size >= min_release_days and days[days.size - 1] - days[0] >= min_span_days
+  claim result == (days.size >= 6 and days_of_evidence(days) >= 21)
+
+  var evidence = 0
+  for i in 1..days.size { evidence += min(days[i] - days[i - 1], max_evidence_per_gap) }
+  days.size >= min_release_days and evidence >= min_evidence_days
 }
 
 // Time off counts for a week at most.
 pub spec fn days_of_evidence(days: [Day]) -> Int {
   range_list(1, days.size).sum(i => min(days[i] - days[i - 1], 7))
+}
+
+pub proof fn evidence_only_grows(days: [Day], end: Int) {
+  require days.is_sorted() and 0 <= end <= days.size
+  decreases days.size
+
+  claim days_of_evidence(days[..end]) <= days_of_evidence(days)
+
+  if end < days.size {
+    evidence_only_grows(days[..days.size - 1], end)
+    prove days_of_evidence(days[..days.size - 1]) <= days_of_evidence(days)
+  }
 }
 
 fn candidates(days: [Day]) -> List<Pattern> {

@@ -99,6 +99,7 @@ pub proof fn weekly_after_a_break(history: History, comeback: Comeback) {
   filter_all(before, day => day <= days[last])
   prove history.rewound_to(days[last]).days == before
   comebacks.pattern_survives(days, comeback)
+  fitting.evidence_only_grows(days, last + 1)
   prove fitting.is_enough_evidence(days)
 }
 
