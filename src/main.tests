@@ -323,6 +323,48 @@ test "two short bursts aren't a schedule, however far apart they are" with scena
     """)
 }
 
+fn now_weekly() -> List<Day> { series("2025-06-03", 20, gap: 14) + series("2026-03-03", 14) }
+
+test "a fortnightly show that goes weekly is called weekly" with scenarios {
+  expect_report("labels --on 2026-04-28", [("NowWeekly", now_weekly())], """
+    Show       Old label  Old next    New label           New next
+    NowWeekly  Weekly     2026-05-05  Weekly on Tuesdays  2026-05-05
+
+    """)
+}
+
+test "six release days set a new pace, and five don't" with scenarios {
+  shows = [
+    ("FiveFortnights", series("2025-09-16", 23) + series("2026-02-24", 5, gap: 14)),
+    ("SixFortnights", series("2025-09-02", 23) + series("2026-02-10", 6, gap: 14)),
+    ("FiveWeeks", series("2025-07-01", 19, gap: 14) + series("2026-03-24", 5)),
+    ("SixWeeks", series("2025-06-24", 19, gap: 14) + series("2026-03-17", 6)),
+  ]
+
+  expect_report("labels --on 2026-04-21", shows, """
+    Show            Old label    Old next    New label            New next
+    FiveFortnights  Fortnightly  2026-05-04  Weekly on Tuesdays   2026-04-28
+    FiveWeeks       Weekly       2026-04-29  Every other Tuesday  2026-05-05
+    SixFortnights   Fortnightly  2026-05-05  Every other Tuesday  2026-05-05
+    SixWeeks        Weekly       2026-04-28  Weekly on Tuesdays   2026-04-28
+
+    """)
+}
+
+test "the scores follow a change of pace, and have no promise from two bursts" with scenarios {
+  shows = [("NowWeekly", now_weekly()), ("Festival", festival() + [day("2026-06-27")])]
+  expect_report("score --on 2026-06-30", shows, """
+    Show       Asked  Old right  Old wrong  New right  New wrong  Both  Old off  New off
+    Festival       6          0          4          0          0     0        -        -
+    NowWeekly     33         26          5         25          3    28      0.8      0.8
+    All shows     39         26          9         25          3    28      0.8      0.8
+
+    Asked: release days that had a later one to predict. Right: named the very day.
+    Both: times that both versions named a day. Off: the average miss on those, in days.
+
+    """)
+}
+
 test "a show's name can't control the terminal" with scenarios {
   with_tool(() => {
     printed =
