@@ -194,6 +194,11 @@ fn model_days_covered(window: [Day]) -> Int {
 
 // Returns the most accurate patterns, of which there are several if they tie.
 fn model_best(days: [Day]) -> List<Pattern> {
+  latest = days[days.size - 1]
+  gaps = List.filled_by(days.size - 1, i => days[i + 1] - days[i]).last_items(5)
+  if gaps == [7, 7, 7, 7, 7] { return [:weekly(model_weekdays(days.last_items(6)))] }
+  if gaps == [14, 14, 14, 14, 14] { return [:fortnightly((latest + 7).floor_mod(14) - 7)] }
+
   for size in [24, 12, 6] {
     window = days.last_items(size)
     if window.size < 6 or model_days_covered(window) < 21 { continue }
@@ -270,5 +275,16 @@ test "a show that posts in bursts is fitted as the rules say" {
     }
 
     expect_fitted_as_the_rules_say(days)
+  }
+}
+
+test "a show that changes its pace is fitted as the rules say, on each release day" {
+  var rng = random.new(each(0..10)), days: List<Day> = [day(monday) + rng.below(7)]
+  for _ in 0..15 {
+    gap = rng.choice([7, 7, 7, 14, 14, 14, 1, 6, 8, 13, 15, 21, 28]) else panic("no gaps")
+    for _ in 0..rng.between(1, 20) {
+      days.push(days[days.size - 1] + gap)
+      expect_fitted_as_the_rules_say(days)
+    }
   }
 }
