@@ -38,10 +38,12 @@ The new version:
 - A pattern is a set of weekdays, every other week, a date in the month, or a month's first to
   fourth or last weekday. A month that's too short for the date uses its last day. Any other rhythm,
   such as every ten days, is "No steady schedule".
-- Unless a show keeps its pattern by rule 4, it fits the latest 24 release days, or failing that 12,
-  or 6. They have to be enough evidence by themselves. Three quarters of them have to be on the
-  pattern, and three quarters of the pattern's days have to have a release. One gap counts for two
-  missed days at most, and a break for one. The most accurate pattern wins.
+- If the latest six release days are each exactly a week after the one before, the pattern is weekly
+  on that day, whatever came earlier. At two weeks each, it's fortnightly, in step with them.
+- Otherwise, unless a show keeps its pattern by rule 4, it fits the latest 24 release days, or
+  failing that 12, or 6. They have to be enough evidence by themselves. Three quarters of them have
+  to be on the pattern, and three quarters of the pattern's days have to have a release. One gap
+  counts for two missed days at most, and a break for one. The most accurate pattern wins.
 - A show with six release days and three weeks in all, but no pattern, is "No steady schedule".
 - Only one set of weekdays is tried: those used more than once, and at least half as often as the
   commonest.

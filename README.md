@@ -115,6 +115,9 @@ The proofs start from each show's episodes as they were read, and are about runs
   if six release days fall on it (for a fortnightly one, on its weekday), and one of the latest
   three does. Those six may be from any time in its history. A pattern is fitted only if the latest
   24, 12 or 6 release days have three weeks by that same count.
+- **A change of pace.** A show whose latest six release days are each exactly a week after the one
+  before is weekly on that day, whatever came earlier, unless it's "Inactive". At two weeks each,
+  it's fortnightly, in step with them.
 - **Coming back.** A show that meets the conditions above has the weekly pattern for its weekday,
   as long as it hasn't been quiet for over 365 days.
 - **Breaks.** A show with a pattern is on a break once it has been quiet for that pattern's shortest
@@ -134,8 +137,9 @@ The proofs start from each show's episodes as they were read, and are about runs
   added up over the same questions.
 
 ## What's only tested
-- That the right pattern is fitted, or any at all, and that a show keeps its pattern only under the
-  conditions above. Both are compared with plain models on made-up untidy shows.
+- That any other show is fitted with the right pattern, or any at all, from releases that are enough
+  evidence by themselves. Also that five steady releases don't set a pace, and that a show keeps its
+  pattern only under the conditions above. These are compared with plain models on made-up shows.
 - Which spellings of a type make a bonus, and that a title never does.
 - Which shows have seasons, when each starts and ends, and which of the pattern's days a return
   is on.

@@ -32,6 +32,7 @@ pub fn kept_or_fitted(days: [Day]) -> Pattern? {
   }
 
   claim if result is some(pattern) { days.last_items(3).any(day => pattern.has_slot(day)) }
+  claim fitting.follows_pace(result, days)
 
   weekly = Pattern.weekly([calendar.weekday(try days.last())])
   if is_kept(days, weekly) { weekly } else { fitting.find_pattern(days) }
@@ -44,6 +45,12 @@ fn is_kept(days: [Day], weekly: Pattern) -> Bool {
   }
 
   claim if result { days.count(day => weekly.in_any_season().has_slot(day)) >= 6 }
+
+  // A show that has gone fortnightly has no weekly pattern to keep.
+  claim if fitting.ends_at_pace(days, 14)
+      and weekly == :weekly([calendar.weekday(days[days.size - 1])]) {
+    not result
+  }
 
   // The pattern before one break may itself have been kept from before an earlier one.
   var end = days.size
@@ -75,6 +82,11 @@ spec fn leads_back_to(days: [Day], end: Int, weekly: Pattern) -> Bool {
 fn end_before_break(days: [Day], weekly: Pattern) -> Size? {
   require days.size > 0
   claim if result is some(end) { 0 < end < days.size }
+  claim if fitting.ends_at_pace(days, 14)
+      and weekly == :weekly([calendar.weekday(days[days.size - 1])]) {
+    result is none
+  }
+
   claim every comeback: Comeback {
     if days.is_sorted() and comeback.is_in(days) and weekly == :weekly([comeback.usual]) {
       result == comeback.last + 1

@@ -21,11 +21,15 @@ pub fn find_pattern(days: [Day]) -> Pattern? {
   }
 
   claim if result is some(pattern) { days.last_items(3).any(day => pattern.has_slot(day)) }
+  claim follows_pace(result, days)
 
   // Older releases can't make up for too little evidence among the latest.
   claim if result is not none {
     any size in [24, 12, 6] { days_of_evidence(days.last_items(size)) >= 21 }
   }
+
+  // A show that changes pace keeps hitting its old pattern, so a long window would hide the change.
+  if steady_pace(days) is some(pattern) { return pattern }
 
   for size in windows {
     window = days.last_items(size)
@@ -37,6 +41,38 @@ pub fn find_pattern(days: [Day]) -> Pattern? {
   }
 
   none
+}
+
+// Returns the pattern of the latest six release days, if they're all a week or all two weeks apart.
+fn steady_pace(days: [Day]) -> Pattern? {
+  if days.size < min_release_days { return none }
+
+  run = days.last_items(min_release_days)
+  gap = run[1] - run[0]
+  for i in 2..run.size {
+    if run[i] - run[i - 1] != gap { return none }
+  }
+
+  latest = run[run.size - 1]
+  match gap {
+    7 => Pattern.weekly([calendar.weekday(latest)])
+    14 => Pattern.fortnightly(latest)
+    else => none
+  }
+}
+
+pub spec fn ends_at_pace(days: [Day], gap: Int) -> Bool {
+  days.size >= 6 and every i in days.size - 5..days.size { days[i] - days[i - 1] == gap }
+}
+
+pub spec fn follows_pace(found: Pattern?, days: [Day]) -> Bool {
+  if ends_at_pace(days, 7) {
+    found == Pattern.weekly([calendar.weekday(days[days.size - 1])])
+  } else if ends_at_pace(days, 14) {
+    found == Pattern.fortnightly(days[days.size - 1])
+  } else {
+    true
+  }
 }
 
 pub fn is_enough_evidence(days: [Day]) -> Bool {

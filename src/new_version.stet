@@ -30,11 +30,11 @@ pub fn forecast(history: History) -> Forecast uses nothing {
   }
 
   // Whatever came earlier, an active show's latest six releases set its pace if they're steady.
-  claim if ends_at_pace(history.days, 7) and result is not :inactive {
+  claim if fitting.ends_at_pace(history.days, 7) and result is not :inactive {
     is_weekly_on(result, calendar.weekday(history.days[history.days.size - 1]))
   }
 
-  claim if ends_at_pace(history.days, 14) and result is not :inactive {
+  claim if fitting.ends_at_pace(history.days, 14) and result is not :inactive {
     result is :scheduled(schedule)
       and schedule.pattern is :fortnightly(_)
       and schedule.pattern.has_slot(history.days[history.days.size - 1])
@@ -84,10 +84,6 @@ pub fn forecast(history: History) -> Forecast uses nothing {
     is_on_break: outlook.is_on_break,
     next_day: if outlook.is_on_break { outlook.back_on } else { pattern.slot_after(history.today) },
   })
-}
-
-spec fn ends_at_pace(days: [Day], gap: Int) -> Bool {
-  days.size >= 6 and every i in days.size - 5..days.size { days[i] - days[i - 1] == gap }
 }
 
 spec fn is_weekly_on(found: Forecast, weekday: Weekday) -> Bool {
