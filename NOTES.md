@@ -1,8 +1,10 @@
 # Notes
 
 ## Open questions
-1. Should the old filter be widened? With no type, "Trailer - Season 2" and "Season 2 Trailer: The
-   Return" count as releases, and "Reacting to the Dune trailer" doesn't. SPEC.md says to keep it.
+1. Should a new pace outlast its first slip? Today it holds only while the latest six release days
+   are exact, and then the show is fitted as any other. So a fortnightly show that has been weekly
+   for seven weeks, and skips one, is "Every other Tuesday" again. A weekly show that has been
+   fortnightly for twelve weeks, and takes a break, comes back as "Weekly on Tuesdays".
 
 ## Rules that must always hold
 1. A prediction never uses an episode released after the date it was made for.

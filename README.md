@@ -61,6 +61,9 @@ have capitals, or spaces around it. Without `--on`, the date is today's in UTC.
     Tides,2026-05-14,Coming soon,trailer
     Tides,2026-05-25T06:00:00-04:00,The first wave,full
 
+The directory's trailer filter can misjudge a title. It misses "Trailer - Season 2", and drops
+"Reacting to the Dune trailer". A type of `full`, `bonus` or `trailer` overrules it.
+
 The exit code is 1 for malformed feeds, 2 for a wrong option or a file that can't be read, and 3 if
 the Python module fails or output is lost. It's 2 as well if main.foreign is missing, and 101 if the
 process that starts Python is killed.

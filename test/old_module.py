@@ -23,6 +23,12 @@ class Trailers(unittest.TestCase):
         for title in ["", "Episode 1", "Trailer Park Life", "My semitrailer"]:
             self.assertFalse(is_trailer(title, ""), title)
 
+    def test_the_titles_that_readme_says_are_misjudged(self):
+        self.assertFalse(is_trailer("Trailer - Season 2", ""))
+        self.assertTrue(is_trailer("Trailer - Season 2", "trailer"))
+        self.assertTrue(is_trailer("Reacting to the Dune trailer", ""))
+        self.assertFalse(is_trailer("Reacting to the Dune trailer", "full"))
+
 
 class Labels(unittest.TestCase):
     def test_two_releases_get_no_label(self):
