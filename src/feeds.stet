@@ -161,20 +161,6 @@ pub fn Show.histories(self, today: Day) -> Histories {
 
   var regular = List<Day>(), bonuses = List<Day>()
   for at, episode in @episodes {
-    invariant every day in regular {
-      any seen in @episodes {
-        seen.day == day
-          and not seen.is_bonus()
-          and OldVersion.is_trailer(seen.title, seen.episode_type) returned false
-      }
-    }
-
-    invariant every day in bonuses {
-      any seen in @episodes {
-        seen.day == day and OldVersion.is_trailer(seen.title, seen.episode_type) returned false
-      }
-    }
-
     invariant every seen in @episodes[..at] {
       seen.day > today
         or regular.has(seen.day)

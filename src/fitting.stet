@@ -94,10 +94,7 @@ pub proof fn evidence_only_grows(days: [Day], end: Int) {
 
   claim days_of_evidence(days[..end]) <= days_of_evidence(days)
 
-  if end < days.size {
-    evidence_only_grows(days[..days.size - 1], end)
-    prove days_of_evidence(days[..days.size - 1]) <= days_of_evidence(days)
-  }
+  if end < days.size { evidence_only_grows(days[..days.size - 1], end) }
 }
 
 fn candidates(days: [Day]) -> List<Pattern> {
