@@ -99,6 +99,12 @@ fn end_before_break(days: [Day], weekly: Pattern) -> Size? {
     if comeback.is_in(days) and weekly == :weekly([comeback.usual]) { last == comeback.last }
   }
 
+  // A fortnightly show's latest gap is too long for a weekly run, and too short for a break.
+  prove if fitting.ends_at_pace(days, 14)
+      and weekly == :weekly([calendar.weekday(days[days.size - 1])]) {
+    back == days.size - 1 and weekly.has_slot(days[back - 1]) and last == back - 1
+  }
+
   second = try days[..last].find_last_where(day => weekly.has_slot(day))
   first = try days[..second].find_last_where(day => weekly.has_slot(day))
   prove every comeback: Comeback {
