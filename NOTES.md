@@ -9,7 +9,8 @@
 ## Rules that must always hold
 1. A prediction never uses an episode released after the date it was made for.
 2. Several episodes posted on one day count as one release day.
-3. A show with too little evidence gets no promised schedule, and time off counts for a week at most.
+3. A show with too little evidence gets no promised schedule, and time off counts for a week at
+   most.
 4. A weekly show that comes back from a break on its usual day is still weekly on that day. README.md
    says which shows that covers. Keeping a label is bound by rules 1 and 3 too.
 5. The new version never promises a date that has passed, or one that contradicts its label.
