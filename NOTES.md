@@ -1,16 +1,13 @@
 # Notes
 
 ## Open questions
-1. Should a new pace outlast its first slip? Today it holds only while the latest six release days
-   are exact, and then the show is fitted as any other. So a fortnightly show that has been weekly
-   for seven weeks, and skips one, is "Every other Tuesday" again. A weekly show that has been
-   fortnightly for twelve weeks, and takes a break, comes back as "Weekly on Tuesdays".
+None.
 
 ## Rules that must always hold
 1. A prediction never uses an episode released after the date it was made for.
 2. Several episodes posted on one day count as one release day.
 3. A show with too little evidence gets no promised schedule, and time off counts for a week at
-   most.
+   most. Every pattern needs the same evidence.
 4. A weekly show that comes back from a break on its usual day is still weekly on that day. README.md
    says which shows that covers. Keeping a label is bound by rules 1 and 3 too.
 5. The new version never promises a date that has passed, or one that contradicts its label.
@@ -18,6 +15,9 @@
 7. Both versions are scored on the same questions, and keeping quiet never counts as being right.
 8. Adding or removing a bonus episode never changes the new version's label or date for a show on
    any day.
+9. A show with twelve or more release days, which are exactly the days of one twice-a-month pattern
+   or of one every two, three or four weeks, has that pattern's label and next date on its latest
+   release day.
 
 ## Other rules
 Both versions:
@@ -38,11 +38,15 @@ The old version:
   rounded to whole days, and a half to an even number.
 
 The new version:
-- A pattern is a set of weekdays, every other week, a date in the month, or a month's first to
-  fourth or last weekday. A month that's too short for the date uses its last day. Any other rhythm,
-  such as every ten days, is "No steady schedule".
+- A pattern is a set of weekdays, one weekday every two, three or four weeks, a date in the month,
+  or a month's first to fourth or last weekday. A twice-a-month pattern is the first and third or
+  the second and fourth of one weekday, or two dates whose numbers differ by 10 to 20. A month
+  that's too short for a date uses its last day, and a label calls the 31st the last day. Any other
+  rhythm, such as every ten days, is "No steady schedule".
 - If the latest six release days are each exactly a week after the one before, the pattern is weekly
-  on that day, whatever came earlier. At two weeks each, it's fortnightly, in step with them.
+  on that day, whatever came earlier. At two, three or four weeks each, it has that pace, in step
+  with them. The exception is six that are two weeks apart, and are all on a twice-a-month pattern
+  that fitting gives. That show has the twice-a-month pattern.
 - Otherwise, unless a show keeps its pattern by rule 4, it fits the latest 24 release days, or
   failing that 12, or 6. They have to be enough evidence by themselves. Three quarters of them have
   to be on the pattern, and three quarters of the pattern's days have to have a release. One gap
@@ -52,11 +56,20 @@ The new version:
   commonest.
 - In a tie, weekdays win, and then the pattern that the later release is on. After that the order is
   fortnightly, the earliest date in the month, the first to fourth weekday, and the last.
+- But three-weekly, four-weekly and twice-a-month patterns lose a tie to any of those. Among
+  themselves, the one that the later release is on wins. After that the order is three weeks, four
+  weeks, twice a month on a weekday, and on dates, by the smaller first date and then second.
+- A show that posts every two, three or four weeks may come back from a break on its weekday in any
+  week, and then keeps step with its return. Any release on its weekday counts toward its six. Each
+  earlier season is fitted to the weeks that most of its releases are in. In a tie, those are the
+  current season's weeks, or else the soonest after them. For any other show, only the pattern's own
+  days count.
 - A pattern is dropped after three releases in a row on other days.
 - A break is a gap of at least 14 days for a show with several weekdays, 28 for a weekly one, 42 for
-  a fortnightly one and 80 for a monthly one. A show that has been quiet that long is on a break. A
-  lone episode off the pattern after that doesn't end it, unless it's on a fortnightly show's
-  weekday.
+  a fortnightly or twice-a-month one, 63 for every three weeks, 80 for a monthly one and 84 for
+  every four weeks. A show that has been quiet that long is on a break. A lone episode off the
+  pattern after that doesn't end it, unless it's on the weekday of a show that posts every two,
+  three or four weeks.
 - Nor is that episode part of the next season, however soon the show returns on its pattern. The
   exception is one that could be the premiere, early or late: the pattern's nearest day is at most a
   week from it, and the next release is on the pattern's day after that.
