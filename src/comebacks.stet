@@ -46,9 +46,8 @@ fn is_kept(days: [Day], weekly: Pattern) -> Bool {
 
   claim if result { days.count(day => weekly.in_any_season().has_slot(day)) >= 6 }
 
-  // A show that has gone fortnightly has no weekly pattern to keep.
-  claim if fitting.ends_at_pace(days, 14)
-      and weekly == :weekly([calendar.weekday(days[days.size - 1])]) {
+  // A show that has slowed down has no weekly pattern to keep.
+  claim if has_slowed(days) and weekly == :weekly([calendar.weekday(days[days.size - 1])]) {
     not result
   }
 
@@ -68,6 +67,10 @@ fn is_kept(days: [Day], weekly: Pattern) -> Bool {
   false
 }
 
+spec fn has_slowed(days: [Day]) -> Bool {
+  fitting.ends_at_pace(days, 14) or fitting.ends_at_pace(days, 21) or fitting.ends_at_pace(days, 28)
+}
+
 // Returns whether one or more comebacks join `days[..end]` to the latest release.
 spec fn leads_back_to(days: [Day], end: Int, weekly: Pattern) -> Bool {
   decreases days.size
@@ -82,8 +85,7 @@ spec fn leads_back_to(days: [Day], end: Int, weekly: Pattern) -> Bool {
 fn end_before_break(days: [Day], weekly: Pattern) -> Size? {
   require days.size > 0
   claim if result is some(end) { 0 < end < days.size }
-  claim if fitting.ends_at_pace(days, 14)
-      and weekly == :weekly([calendar.weekday(days[days.size - 1])]) {
+  claim if has_slowed(days) and weekly == :weekly([calendar.weekday(days[days.size - 1])]) {
     result is none
   }
 
@@ -99,9 +101,8 @@ fn end_before_break(days: [Day], weekly: Pattern) -> Size? {
     if comeback.is_in(days) and weekly == :weekly([comeback.usual]) { last == comeback.last }
   }
 
-  // A fortnightly show's latest gap is too long for a weekly run, and too short for a break.
-  prove if fitting.ends_at_pace(days, 14)
-      and weekly == :weekly([calendar.weekday(days[days.size - 1])]) {
+  // A slower show's gaps are too long for a weekly run, and either all or none of them are breaks.
+  prove if has_slowed(days) and weekly == :weekly([calendar.weekday(days[days.size - 1])]) {
     back == days.size - 1 and weekly.has_slot(days[back - 1]) and last == back - 1
   }
 

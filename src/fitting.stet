@@ -43,7 +43,7 @@ pub fn find_pattern(days: [Day]) -> Pattern? {
   none
 }
 
-// Returns the pattern of the latest six release days, if they're all a week or all two weeks apart.
+// Returns the pattern of the latest six release days, if they're evenly one to four weeks apart.
 fn steady_pace(days: [Day]) -> Pattern? {
   if days.size < min_release_days { return none }
 
@@ -56,7 +56,7 @@ fn steady_pace(days: [Day]) -> Pattern? {
   latest = run[run.size - 1]
   match gap {
     7 => Pattern.weekly([calendar.weekday(latest)])
-    14 => Pattern.fortnightly(latest)
+    14 | 21 | 28 => Pattern.every_few_weeks(gap / 7, latest)
     else => none
   }
 }
@@ -69,7 +69,11 @@ pub spec fn follows_pace(found: Pattern?, days: [Day]) -> Bool {
   if ends_at_pace(days, 7) {
     found == Pattern.weekly([calendar.weekday(days[days.size - 1])])
   } else if ends_at_pace(days, 14) {
-    found == Pattern.fortnightly(days[days.size - 1])
+    found == Pattern.every_few_weeks(2, days[days.size - 1])
+  } else if ends_at_pace(days, 21) {
+    found == Pattern.every_few_weeks(3, days[days.size - 1])
+  } else if ends_at_pace(days, 28) {
+    found == Pattern.every_few_weeks(4, days[days.size - 1])
   } else {
     true
   }
@@ -97,6 +101,7 @@ pub proof fn evidence_only_grows(days: [Day], end: Int) {
   if end < days.size { evidence_only_grows(days[..days.size - 1], end) }
 }
 
+// Of two patterns that fit as well, the earlier in this list wins.
 fn candidates(days: [Day]) -> List<Pattern> {
   // No monthly pattern is overlooked while one of the latest three releases is on it.
   claim every pattern: Pattern {
@@ -110,8 +115,14 @@ fn candidates(days: [Day]) -> List<Pattern> {
 
   // Only patterns that one of these days is on can last, so no others need trying.
   for day in reverse days.last_items(strays_to_drop) {
-    found.push(:fortnightly(day))
+    found.push(:every_few_weeks(2, day))
     for pattern in monthly_patterns_on(day) { found.push_unique(pattern) }
+  }
+
+  // These lose a tie to any of those above, whichever release they're on.
+  for day in reverse days.last_items(strays_to_drop) {
+    found.push(:every_few_weeks(3, day))
+    found.push(:every_few_weeks(4, day))
   }
 
   found
@@ -176,11 +187,16 @@ fn measure(pattern: Pattern, days: [Day]) -> Fit {
 
 fn count_on_slots(pattern: Pattern, days: [Day]) -> Int { days.count(day => pattern.has_slot(day)) }
 
-// An earlier season of a fortnightly show may have used the other week.
+// An earlier season of a show that posts every few weeks may have used other weeks.
 fn realigned(pattern: Pattern, season: [Day]) -> Pattern {
-  :fortnightly(slot) = pattern else return pattern
-  other = Pattern.fortnightly((slot + 7).floor_mod(14))
-  if count_on_slots(other, season) > count_on_slots(pattern, season) { other } else { pattern }
+  :every_few_weeks(weeks, slot) = pattern else return pattern
+  var best = pattern
+  for shift in 1..weeks {
+    other = Pattern.every_few_weeks(weeks, (slot + 7 * shift).floor_mod(7 * weeks))
+    if count_on_slots(other, season) > count_on_slots(best, season) { best = other }
+  }
+
+  best
 }
 
 // One gap counts for two slots at most, so that a week's holiday doesn't sink a daily show.

@@ -55,6 +55,23 @@ test "a fortnightly show may come back in the other week" {
   expect find_pattern(days) is some(pattern) and pattern.has_slot(day("2026-06-30"))
 }
 
+test "a three- or four-weekly show may come back in any week, and keeps step with its return" {
+  weeks = each(3, 4)
+  var days = series(tuesday, 8, gap: 7 * weeks)
+  for size in [4, each(1..8)] {
+    back = days[days.size - 1] + 7 * (3 * weeks + each(0..4))
+    days.append(List.filled_by(size, i => back + 7 * weeks * i))
+    expect find_pattern(days) == :every_few_weeks(weeks, days[days.size - 1])
+  }
+}
+
+test "releases in another season's weeks count toward a three- or four-weekly show's six" {
+  weeks = each(3, 4)
+  days = series(tuesday, 3, gap: 7 * weeks) + series("2026-06-16", 3, gap: 7 * weeks)
+  expect label(days[..5]) == "none"
+  expect label(days) == "Every {weeks} weeks on Tuesdays"
+}
+
 test "a weekly show is still weekly after a break of any length" {
   back = day("2026-02-09") + 7 * each(2..60)
   days = series(monday, 6) + List.filled_by(each(1, 2, 5, 20), week => back + 7 * week)
@@ -85,7 +102,7 @@ test "a show that moves to another day loses its label, and then earns a new one
 }
 
 test "a steady gap that suits no pattern gets no label" {
-  expect label(series(monday, 30, gap: each(3, 10, 21, 35, 91))) == "none"
+  expect label(series(monday, 30, gap: each(3, 10, 20, 22, 35, 91))) == "none"
 }
 
 fn dates(text: Str) -> List<Day> { text.words().map(date => day(date)) }
@@ -123,7 +140,7 @@ test "of two patterns with as many releases, the one that was missed less wins" 
 
 test "a tie goes to the pattern of the later release, and then to the fourth week" {
   days = series(tuesday, 8, gap: 14) + dates("2026-06-16 2026-06-23")
-  expect find_pattern(days) == :fortnightly(day("2026-06-23"))
+  expect find_pattern(days) == :every_few_weeks(2, day("2026-06-23"))
 
   fourth_and_last = dates("2026-02-27 2026-03-27 2026-04-24 2026-06-26 2026-08-28 2026-09-25")
   expect label(fourth_and_last) == "Monthly on the fourth Friday"
@@ -144,7 +161,9 @@ fn model_break(pattern: Pattern) -> Int {
   match pattern {
     :weekly([_]) => 28
     :weekly(_) => 14
-    :fortnightly(_) => 42
+    :every_few_weeks(2, _) => 42
+    :every_few_weeks(3, _) => 63
+    :every_few_weeks(4, _) => 84
     else => 80
   }
 }
@@ -156,14 +175,14 @@ fn model_accuracy(pattern: Pattern, window: [Day]) -> F64? {
     return none
   }
 
-  planned = planned_between(pattern, first, last)
-  other_week = if pattern is :fortnightly(slot) {
-    planned_between(:fortnightly(slot + 7), first, last)
+  // The pattern's own days come first, and then those of each later week that a season could use.
+  plans: List<List<Day>> = if pattern is :every_few_weeks(weeks, slot) {
+    List.filled_by(weeks, i => planned_between(:every_few_weeks(weeks, slot + 7 * i), first, last))
   } else {
-    []
+    [planned_between(pattern, first, last)]
   }
 
-  if window.count(release => planned.has(release) or other_week.has(release)) < 6 { return none }
+  if window.count(release => plans.any(plan => plan.has(release))) < 6 { return none }
 
   var kept = 0, missed = 0, season = List<Day>()
   for index, release in window {
@@ -171,8 +190,8 @@ fn model_accuracy(pattern: Pattern, window: [Day]) -> F64? {
     is_latest = release == last
     if not is_latest and window[index + 1] - release < model_break(pattern) { continue }
 
-    has_moved = season.count(one => other_week.has(one)) > season.count(one => planned.has(one))
-    due = if has_moved and not is_latest { other_week } else { planned }
+    by_use = plans.sorted_by(plan => -season.count(one => plan.has(one)))
+    due = if is_latest { plans[0] } else { by_use[0] }
     kept += season.count(one => due.has(one))
     for i in 1..season.size {
       missed += min(2, due.count(slot => season[i - 1] < slot < season[i]))
@@ -192,12 +211,32 @@ fn model_days_covered(window: [Day]) -> Int {
   covered.count(later => later <= window[window.size - 1])
 }
 
-// Returns the most accurate patterns, of which there are several if they tie.
-fn model_best(days: [Day]) -> List<Pattern> {
+// Of two patterns that are as accurate, the one with the lower rank wins.
+fn model_rank(pattern: Pattern, window: [Day]) -> List<Int> {
+  age = window.reversed().find_where(release => planned_between(pattern, release, release) != [])
+    else panic("no release is on the pattern")
+  match pattern {
+    :weekly(_) => [0]
+    :every_few_weeks(2, _) => [1, age, 0]
+    :monthly_on_date(number) => [1, age, 1, number]
+    :monthly_on_weekday(week, _) => [1, age, 2, Int(week)]
+    :every_few_weeks(weeks, _) => [2, age, 0, weeks]
+  }
+}
+
+// Of the slots that could stand for a pattern of every few weeks, `every_pattern` has just one.
+fn as_listed(pattern: Pattern) -> Pattern {
+  :every_few_weeks(weeks, slot) = pattern else return pattern
+  :every_few_weeks(weeks, (slot + 7).floor_mod(7 * weeks) - 7)
+}
+
+fn model_best(days: [Day]) -> Pattern? {
   latest = days[days.size - 1]
   gaps = List.filled_by(days.size - 1, i => days[i + 1] - days[i]).last_items(5)
-  if gaps == [7, 7, 7, 7, 7] { return [:weekly(model_weekdays(days.last_items(6)))] }
-  if gaps == [14, 14, 14, 14, 14] { return [:fortnightly((latest + 7).floor_mod(14) - 7)] }
+  if gaps == [7, 7, 7, 7, 7] { return :weekly(model_weekdays(days.last_items(6))) }
+  if gaps == [14, 14, 14, 14, 14] { return as_listed(:every_few_weeks(2, latest)) }
+  if gaps == [21, 21, 21, 21, 21] { return as_listed(:every_few_weeks(3, latest)) }
+  if gaps == [28, 28, 28, 28, 28] { return as_listed(:every_few_weeks(4, latest)) }
 
   for size in [24, 12, 6] {
     window = days.last_items(size)
@@ -207,11 +246,12 @@ fn model_best(days: [Day]) -> List<Pattern> {
     tried = every_pattern()
       .filter(pattern => if pattern is :weekly(weekdays) { weekdays == usual } else { true })
     if tried.filter_map(pattern => model_accuracy(pattern, window)).max() is some(best) {
-      return tried.filter(pattern => model_accuracy(pattern, window) == best)
+      tied = tried.filter(pattern => model_accuracy(pattern, window) == best)
+      return tied.min_by(pattern => model_rank(pattern, window))
     }
   }
 
-  []
+  none
 }
 
 // Returns a show that follows two plans in turn, with skipped, late and extra episodes, and breaks.
@@ -219,12 +259,14 @@ fn untidy_show(edit rng: random.Rng) -> List<Day> {
   var days: List<Day> = [day(monday) + rng.below(1500)]
   for _ in 0..2 {
     weekday = Weekday.all[rng.below(7)]
-    plan: Pattern = match rng.below(6) {
+    plan: Pattern = match rng.below(8) {
       0 => :weekly([weekday])
       1 => :weekly(Weekday.all.filter(other => other == weekday or rng.below(3) == 0))
-      2 => :fortnightly(rng.below(14))
+      2 => :every_few_weeks(2, rng.below(14))
       3 => :monthly_on_date(1 + rng.below(31))
       4 => :monthly_on_date(28 + rng.below(4))
+      5 => :every_few_weeks(3, rng.below(21))
+      6 => :every_few_weeks(4, rng.below(28))
       else => :monthly_on_weekday(WeekOfMonth.all[rng.below(5)], weekday)
     }
 
@@ -250,13 +292,7 @@ fn untidy_show(edit rng: random.Rng) -> List<Day> {
 }
 
 fn expect_fitted_as_the_rules_say(days: [Day]) {
-  best = model_best(days)
-  match find_pattern(days) {
-    // `every_pattern` has one of each fortnightly pattern's slots.
-    some(:fortnightly(slot)) => expect best.has(:fortnightly((slot + 7).floor_mod(14) - 7))
-    some(found) => expect best.has(found)
-    none => expect best == []
-  }
+  expect find_pattern(days).map(found => as_listed(found)) == model_best(days)
 }
 
 test "an untidy show is fitted as the rules say" {

@@ -365,6 +365,27 @@ test "the scores follow a change of pace, and have no promise from two bursts" w
     """)
 }
 
+test "six releases three or four weeks apart are a pattern, and five weeks apart aren't"
+    with scenarios {
+  shows = [
+    ("Book Club", slots(:monthly_on_weekday(:first, :sunday), day("2025-10-01"), 9)),
+    ("Five So Far", series("2026-03-10", 5, gap: 21)),
+    ("Five Weeks", series("2025-09-30", 8, gap: 35)),
+    ("Four Weeks", series("2025-11-21", 8, gap: 28)),
+    ("Six So Far", series("2026-02-17", 6, gap: 21)),
+  ]
+
+  expect_report("labels --on 2026-06-10", shows, """
+    Show         Old label  Old next    New label                    New next
+    Book Club    Monthly    2026-07-08  Monthly on the first Sunday  2026-07-05
+    Five So Far  Monthly    2026-06-23  Too few releases             -
+    Five Weeks   Monthly    2026-07-07  No steady schedule           -
+    Four Weeks   Monthly    2026-07-03  Every 4 weeks on Fridays     2026-07-03
+    Six So Far   Monthly    2026-06-23  Every 3 weeks on Tuesdays    2026-06-23
+
+    """)
+}
+
 test "a show's name can't control the terminal" with scenarios {
   with_tool(() => {
     printed =

@@ -3,7 +3,7 @@ import ./calendar { Day, Weekday }
 import ./comebacks { Comeback }
 import ./fitting
 import ./history { History }
-import ./patterns { Pattern }
+import ./patterns { Pattern, WeeksApart }
 import ./seasons
 
 const longest_quiet_days = 365
@@ -34,10 +34,11 @@ pub fn forecast(history: History) -> Forecast uses nothing {
     is_weekly_on(result, calendar.weekday(history.days[history.days.size - 1]))
   }
 
-  claim if fitting.ends_at_pace(history.days, 14) and result is not :inactive {
-    result is :scheduled(schedule)
-      and schedule.pattern is :fortnightly(_)
-      and schedule.pattern.has_slot(history.days[history.days.size - 1])
+  claim every weeks: WeeksApart {
+    if fitting.ends_at_pace(history.days, 7 * weeks) and result is not :inactive {
+      result is :scheduled(schedule)
+        and schedule.pattern == :every_few_weeks(weeks, history.days[history.days.size - 1])
+    }
   }
 
   // A listener is never sent to a day that has gone, or to one that the label rules out.

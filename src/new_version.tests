@@ -46,6 +46,12 @@ test "a fortnightly show whose seasons start in either week" {
   expect summary(days, "2026-03-03") == "Every other Tuesday, between seasons: 2026-06-16"
 }
 
+test "a three-weekly show whose seasons start in any week" {
+  days = ["2025-01-07", "2025-07-08", "2026-01-06"].flat_map(first => series(first, 5, gap: 21))
+  expect summary(days, "2026-01-06") == "Every 3 weeks on Tuesdays, in season: 2026-01-27"
+  expect summary(days, "2026-03-31") == "Every 3 weeks on Tuesdays, between seasons: 2026-07-07"
+}
+
 test "a monthly show that skips July and August" {
   first_fridays = slots(:monthly_on_weekday(:first, :friday), day("2023-08-31"), 48)
   days = first_fridays.filter(friday => calendar.date(friday).month is not 7 | 8)
@@ -115,6 +121,7 @@ table Gap      | days: Int {
   early_week   | 6
   week         | 7
   fortnight    | 14
+  three_weeks  | 21
   four_weeks   | 28
   month        | 31
   summer       | 77

@@ -9,7 +9,8 @@ pub proof fn slots_follow_the_calendar(pattern: Pattern, day: Day) {
 spec fn Pattern.covers(self, date: Date) -> Bool {
   match self {
     :weekly(weekdays) => any weekday in weekdays { is_on(date, weekday) }
-    :fortnightly(slot) => date.day_number().floor_mod(14) == slot.floor_mod(14)
+    :every_few_weeks(weeks, slot) =>
+      date.day_number().floor_mod(7 * weeks) == slot.floor_mod(7 * weeks)
     :monthly_on_date(number) => date.day == number or (date.day < number and is_in_last(1, date))
     :monthly_on_weekday(week, weekday) => is_on(date, weekday) and match week {
       :first => date.day <= 7

@@ -6,6 +6,8 @@ import ./calendar { Day, Weekday }
 
 pub type Weekdays = List<Weekday> where it.size > 0
 
+pub type WeeksApart = Int where 2 <= it <= 4
+
 pub table WeekOfMonth | title: Str {
   first               | "first"
   second              | "second"
@@ -16,14 +18,14 @@ pub table WeekOfMonth | title: Str {
 
 pub type Pattern =
   | weekly(Weekdays)
-  | fortnightly(Day)           // This holds any one of its slots.
-  | monthly_on_date(time.Day)  // A month that's too short uses its last day.
+  | every_few_weeks(WeeksApart, Day)  // This holds any one of its slots.
+  | monthly_on_date(time.Day)         // A month that's too short uses its last day.
   | monthly_on_weekday(WeekOfMonth, Weekday)
 
 pub fn Pattern.has_slot(self, day: Day) -> Bool {
   match self {
     :weekly(weekdays) => weekdays.has(calendar.weekday(day))
-    :fortnightly(slot) => (day - slot) % 14 == 0
+    :every_few_weeks(weeks, slot) => (day - slot) % (7 * weeks) == 0
     :monthly_on_date(number) => calendar.date(day).day == min(number, month_length(day))
     :monthly_on_weekday(week, weekday) => calendar.weekday(day) == weekday and week.has(day)
   }
@@ -70,21 +72,22 @@ pub fn Pattern.slot_near(self, estimate: Int) -> Day? {
 pub fn Pattern.shortest_break(self) -> Size {
   match self {
     :weekly(weekdays) => if weekdays.size == 1 { 28 } else { 14 }
-    :fortnightly(_) => 42
+    :every_few_weeks(weeks, _) => 3 * 7 * weeks            // Two slots were skipped.
     :monthly_on_date(_) | :monthly_on_weekday(_, _) => 80  // Two months were skipped.
   }
 }
 
-// Returns a pattern with every day that another season could use, since a fortnightly show may
-// come back from a break in either week.
+// Returns a pattern with every day that another season could use, since a show that posts every few
+// weeks may come back from a break in any week.
 pub fn Pattern.in_any_season(self) -> Pattern {
-  if self is :fortnightly(slot) { :weekly([calendar.weekday(slot)]) } else { self }
+  if self is :every_few_weeks(_, slot) { :weekly([calendar.weekday(slot)]) } else { self }
 }
 
 pub fn Pattern.label(self) -> Text {
   match self {
     :weekly(weekdays) => weekly_label(weekdays)
-    :fortnightly(slot) => "Every other {calendar.weekday(slot).title}"
+    :every_few_weeks(2, slot) => "Every other {calendar.weekday(slot).title}"
+    :every_few_weeks(weeks, slot) => "Every {weeks} weeks on {calendar.weekday(slot).title}s"
     :monthly_on_date(31) => "Last day of the month"
     :monthly_on_date(number) => "Monthly on the {number}{ordinal_suffix(number)}"
     :monthly_on_weekday(week, weekday) => "Monthly on the {week.title} {weekday.title}"

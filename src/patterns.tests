@@ -6,7 +6,8 @@ fn planned_in_month(pattern: Pattern, year: Int, month: Int) -> List<Day> {
   dates = List.filled_by(31, index => index + 1).filter_map(number => Date.of(year, month, number))
   picked: List<Date> = match pattern {
     :weekly(weekdays) => dates.filter(date => weekdays.has(Weekday.all[date.weekday() - 1]))
-    :fortnightly(slot) => dates.filter(date => (date.day_number() - slot).abs() % 14 == 0)
+    :every_few_weeks(weeks, slot) =>
+      dates.filter(date => (date.day_number() - slot).abs() % (7 * weeks) == 0)
     :monthly_on_date(number) => [dates.get(number - 1) else dates[dates.size - 1]]
     :monthly_on_weekday(week, weekday) => {
       choices = dates.filter(date => Weekday.all[date.weekday() - 1] == weekday)
@@ -44,7 +45,10 @@ pub fn every_pattern() -> List<Pattern> {
     all.push(:weekly(Weekday.all.filter(weekday => ((bits >> Int(weekday)) & 1) == 1)))
   }
 
-  for slot in -7..7 { all.push(:fortnightly(slot)) }
+  for weeks in 2..=4 {
+    for slot in -7..7 * weeks - 7 { all.push(:every_few_weeks(weeks, slot)) }
+  }
+
   for number in 1..=31 { all.push(:monthly_on_date(number)) }
   for week in WeekOfMonth.all {
     for weekday in Weekday.all { all.push(:monthly_on_weekday(week, weekday)) }
@@ -78,7 +82,7 @@ fn next_three(pattern: Pattern, after: Str) -> Text {
 test "weekly and fortnightly slots" {
   expect next_three(:weekly([:monday, :thursday]), "2026-01-05")
     == "2026-01-08 2026-01-12 2026-01-15"
-  expect next_three(:fortnightly(day("2026-01-20")), "2026-01-01")
+  expect next_three(:every_few_weeks(2, day("2026-01-20")), "2026-01-01")
     == "2026-01-06 2026-01-20 2026-02-03"
 }
 
@@ -103,8 +107,8 @@ expect Pattern.weekly([:monday]).slot_after(day("9999-12-27")) is none
 expect Pattern.weekly([:friday]).slot_after(day("9999-12-27")) == calendar.last_day
 
 test "of two slots that are as near, the later is chosen" {
-  expect Pattern.fortnightly(0).slot_near(6) == 0
-  expect Pattern.fortnightly(0).slot_near(7) == 14
+  expect Pattern.every_few_weeks(2, 0).slot_near(6) == 0
+  expect Pattern.every_few_weeks(2, 0).slot_near(7) == 14
 }
 
 test "the nearest slot may be on either side" {
@@ -118,7 +122,9 @@ test "labels" {
   expect Pattern.weekly([:monday, :wednesday, :friday]).label() == "Mondays, Wednesdays and Fridays"
   expect Pattern.weekly(copy Weekday.all[..5]).label() == "Every weekday"
   expect Pattern.weekly(copy Weekday.all[..]).label() == "Daily"
-  expect Pattern.fortnightly(day("2026-01-06")).label() == "Every other Tuesday"
+  expect Pattern.every_few_weeks(2, day("2026-01-06")).label() == "Every other Tuesday"
+  expect Pattern.every_few_weeks(3, day("2026-01-06")).label() == "Every 3 weeks on Tuesdays"
+  expect Pattern.every_few_weeks(4, day("2026-01-09")).label() == "Every 4 weeks on Fridays"
   expect Pattern.monthly_on_date(12).label() == "Monthly on the 12th"
   expect Pattern.monthly_on_date(22).label() == "Monthly on the 22nd"
   expect Pattern.monthly_on_date(31).label() == "Last day of the month"

@@ -122,7 +122,12 @@ fn starts_with_extra(season: Season, pattern: Pattern) -> Bool {
 
 // Returns whether a release could be the episode of the slot before `second`, early or late.
 fn may_be_premiere(release: Day, second: Day, pattern: Pattern) -> Bool {
-  followed = if pattern is :fortnightly(_) { Pattern.fortnightly(second) } else { pattern }
+  followed = if pattern is :every_few_weeks(weeks, _) {
+    Pattern.every_few_weeks(weeks, second)
+  } else {
+    pattern
+  }
+
   followed.slot_near(release) is some(due)
     and (release - due).abs() <= tolerance_days
     and followed.slot_after(due) == second

@@ -8,7 +8,7 @@ test "what counts as a break depends on the pattern" {
   days: List<Day> = [0, 27, 55, 97, 177]
   expect split(days, :weekly([:monday, :thursday])) == [[0], [27], [55], [97], [177]]
   expect split(days, :weekly([:thursday])) == [[0, 27], [55], [97], [177]]
-  expect split(days, :fortnightly(0)) == [[0, 27, 55], [97], [177]]
+  expect split(days, :every_few_weeks(2, 0)) == [[0, 27, 55], [97], [177]]
   expect split(days, :monthly_on_date(1)) == [[0, 27, 55, 97], [177]]
 }
 
@@ -17,7 +17,9 @@ test "a gap that's one day short of a break isn't one" {
     (Pattern.weekly([:monday, :thursday]), 14),
     (Pattern.weekly(copy Weekday.all[..]), 14),
     (Pattern.weekly([:thursday]), 28),
-    (Pattern.fortnightly(0), 42),
+    (Pattern.every_few_weeks(2, 0), 42),
+    (Pattern.every_few_weeks(3, 0), 63),
+    (Pattern.every_few_weeks(4, 0), 84),
     (Pattern.monthly_on_date(1), 80),
     (Pattern.monthly_on_weekday(:first, :thursday), 80),
   )
@@ -157,8 +159,15 @@ test "a season that has gone quiet is compared with the one just before it" {
 }
 
 test "a fortnightly show's lone episode in the other week does end a break" {
-  expect not outlook([0, 14, 28, 77], :fortnightly(0), 77).is_on_break
-  expect outlook([0, 14, 28, 78], :fortnightly(0), 78).is_on_break
+  expect not outlook([0, 14, 28, 77], :every_few_weeks(2, 0), 77).is_on_break
+  expect outlook([0, 14, 28, 78], :every_few_weeks(2, 0), 78).is_on_break
+}
+
+test "so does a three- or four-weekly show's, on its weekday in any week" {
+  weeks = each(3, 4)
+  lone = 7 * weeks + 84 + each(0..28)
+  expect outlook([0, 7 * weeks, lone], :every_few_weeks(weeks, 0), lone).is_on_break
+    == (lone % 7 != 0)
 }
 
 test "an extra under four weeks after the finale belongs to that season, which then goes on" {
@@ -185,7 +194,14 @@ test "a monthly premiere may be a week late, and a fortnightly one may be in eit
   late = each(1..=14)
   monthly: List<Day> = [day("2026-01-01") + late, day("2026-02-01")]
   expect span(monthly, :monthly_on_date(1)).first == monthly[if late <= 7 { 0 } else { 1 }]
-  expect span([1, 14], :fortnightly(each(0, 7))).first == 1
+  expect span([1, 14], :every_few_weeks(2, each(0, 7))).first == 1
+}
+
+test "a three- or four-weekly premiere may be late, in any week" {
+  weeks = each(3, 4)
+  pattern = Pattern.every_few_weeks(weeks, each(0, 7, 14, 21))
+  expect span([6, 7 * weeks], pattern).first == 6
+  expect span([8, 7 * weeks], pattern).first == 7 * weeks
 }
 
 // Returns the days off the pattern on which a show is already on a break, and which are too far
@@ -215,7 +231,10 @@ test "a lone extra in each break changes nothing that's said about a show's seas
   break_days = pattern.shortest_break() + rng.below(100)
   var plan = pattern, finale = day("2025-01-01") + rng.below(365)
   for _ in 0..5 {
-    if plan is :fortnightly(slot) { plan = :fortnightly(slot % 14 + 7 * rng.below(2)) }
+    if plan is :every_few_weeks(weeks, slot) {
+      plan = :every_few_weeks(weeks, slot % (7 * weeks) + 7 * rng.below(weeks))
+    }
+
     season = slots(plan, finale + break_days, size)
     if rng.choice(days_for_an_extra(plan, finale, season[0])) is some(extra) { extras.push(extra) }
     plain.append(season)
