@@ -1,6 +1,6 @@
 // Finds the pattern that a show's latest release days keep to, if there is one.
 import ./calendar { Day, Weekday }
-import ./patterns { Pattern, WeekOfMonth, Weekdays }
+import ./patterns { Pattern, WeekOfMonth, WeekPair, Weekdays }
 import ./seasons
 
 const min_release_days = 6
@@ -29,8 +29,20 @@ pub fn find_pattern(days: [Day]) -> Pattern? {
   }
 
   // A show that changes pace keeps hitting its old pattern, so a long window would hide the change.
-  if steady_pace(days) is some(pattern) { return pattern }
+  pace = steady_pace(days) else return fit_windows(days)
 
+  // A twice-a-month show can go for months with every gap a fortnight.
+  if pace is :every_few_weeks(2, _)
+      and fit_windows(days) is some(fitted)
+      and fitted.is_twice_monthly()
+      and days.last_items(min_release_days).all(day => fitted.has_slot(day)) {
+    return fitted
+  }
+
+  pace
+}
+
+fn fit_windows(days: [Day]) -> Pattern? {
   for size in windows {
     window = days.last_items(size)
     if not is_enough_evidence(window) { continue }
@@ -65,11 +77,16 @@ pub spec fn ends_at_pace(days: [Day], gap: Int) -> Bool {
   days.size >= 6 and every i in days.size - 5..days.size { days[i] - days[i - 1] == gap }
 }
 
+pub spec fn ends_twice_monthly(days: [Day], pattern: Pattern) -> Bool {
+  pattern.is_twice_monthly() and days.last_items(6).all(day => pattern.has_slot(day))
+}
+
 pub spec fn follows_pace(found: Pattern?, days: [Day]) -> Bool {
   if ends_at_pace(days, 7) {
     found == Pattern.weekly([calendar.weekday(days[days.size - 1])])
   } else if ends_at_pace(days, 14) {
     found == Pattern.every_few_weeks(2, days[days.size - 1])
+      or (found is some(pattern) and ends_twice_monthly(days, pattern))
   } else if ends_at_pace(days, 21) {
     found == Pattern.every_few_weeks(3, days[days.size - 1])
   } else if ends_at_pace(days, 28) {
@@ -103,9 +120,11 @@ pub proof fn evidence_only_grows(days: [Day], end: Int) {
 
 // Of two patterns that fit as well, the earlier in this list wins.
 fn candidates(days: [Day]) -> List<Pattern> {
-  // No monthly pattern is overlooked while one of the latest three releases is on it.
+  // No monthly or twice-a-month pattern is overlooked while one of the latest three releases is on
+  // it.
   claim every pattern: Pattern {
-    if is_monthly(pattern) and days.last_items(3).any(day => pattern.has_slot(day)) {
+    if (is_monthly(pattern) or pattern.is_twice_monthly())
+        and days.last_items(3).any(day => pattern.has_slot(day)) {
       result.has(pattern)
     }
   }
@@ -123,6 +142,7 @@ fn candidates(days: [Day]) -> List<Pattern> {
   for day in reverse days.last_items(strays_to_drop) {
     found.push(:every_few_weeks(3, day))
     found.push(:every_few_weeks(4, day))
+    for pattern in twice_monthly_patterns_on(day) { found.push_unique(pattern) }
   }
 
   found
@@ -147,6 +167,20 @@ fn monthly_patterns_on(day: Day) -> List<Pattern> {
 
   for week in WeekOfMonth.all {
     if week.has(day) { found.push(:monthly_on_weekday(week, calendar.weekday(day))) }
+  }
+
+  found
+}
+
+fn twice_monthly_patterns_on(day: Day) -> List<Pattern> {
+  claim every pattern: Pattern {
+    if pattern.is_twice_monthly() and pattern.has_slot(day) { result.has(pattern) }
+  }
+
+  var found = List<Pattern>()
+  for weeks in WeekPair.all {
+    pattern = Pattern.twice_monthly_on_weekday(weeks, calendar.weekday(day))
+    if pattern.has_slot(day) { found.push(pattern) }
   }
 
   found

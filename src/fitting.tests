@@ -146,6 +146,26 @@ test "a tie goes to the pattern of the later release, and then to the fourth wee
   expect label(fourth_and_last) == "Monthly on the fourth Friday"
 }
 
+const first_and_third_tuesday = Pattern.twice_monthly_on_weekday(:first_and_third, :tuesday)
+
+test "a young twice-a-month show is fortnightly until its first longer gap" {
+  days = slots(first_and_third_tuesday, day("2026-01-01"), 7)
+  expect label(days[..6]) == "Every other Tuesday"
+  expect label(days) == "Twice a month on the first and third Tuesday"
+}
+
+test "a fortnightly show that slips a week can pass for twice a month, until it leaves those days" {
+  days = series("2025-10-07", 6, gap: 14) + series(tuesday, 7, gap: 14)
+  expect label(days[..each(7..=12)]) == "Twice a month on the first and third Tuesday"
+  expect label(days) == "Every other Tuesday"
+}
+
+test "only a twice-a-month show's own days count toward its six" {
+  days = dates("2026-03-03 2026-03-10 2026-03-17 2026-04-07 2026-04-21 2026-05-05")
+  expect label(days) == "none"
+  expect find_pattern(days + [day("2026-05-19")]) == first_and_third_tuesday
+}
+
 // What follows is a plain model of the rules in NOTES.md. It tries every pattern, and calls none of
 // the code that's being tested.
 
@@ -164,6 +184,7 @@ fn model_break(pattern: Pattern) -> Int {
     :every_few_weeks(2, _) => 42
     :every_few_weeks(3, _) => 63
     :every_few_weeks(4, _) => 84
+    :twice_monthly_on_weekday(_, _) => 42
     else => 80
   }
 }
@@ -221,6 +242,7 @@ fn model_rank(pattern: Pattern, window: [Day]) -> List<Int> {
     :monthly_on_date(number) => [1, age, 1, number]
     :monthly_on_weekday(week, _) => [1, age, 2, Int(week)]
     :every_few_weeks(weeks, _) => [2, age, 0, weeks]
+    :twice_monthly_on_weekday(_, _) => [2, age, 1]
   }
 }
 
@@ -234,10 +256,21 @@ fn model_best(days: [Day]) -> Pattern? {
   latest = days[days.size - 1]
   gaps = List.filled_by(days.size - 1, i => days[i + 1] - days[i]).last_items(5)
   if gaps == [7, 7, 7, 7, 7] { return :weekly(model_weekdays(days.last_items(6))) }
-  if gaps == [14, 14, 14, 14, 14] { return as_listed(:every_few_weeks(2, latest)) }
   if gaps == [21, 21, 21, 21, 21] { return as_listed(:every_few_weeks(3, latest)) }
   if gaps == [28, 28, 28, 28, 28] { return as_listed(:every_few_weeks(4, latest)) }
 
+  fitted = model_fitted(days)
+  if gaps != [14, 14, 14, 14, 14] { return fitted }
+  if fitted is some(pattern)
+      and pattern.label().starts_with("Twice a month")
+      and planned_between(pattern, latest - 70, latest) == days.last_items(6) {
+    return fitted
+  }
+
+  as_listed(:every_few_weeks(2, latest))
+}
+
+fn model_fitted(days: [Day]) -> Pattern? {
   for size in [24, 12, 6] {
     window = days.last_items(size)
     if window.size < 6 or model_days_covered(window) < 21 { continue }
@@ -259,7 +292,7 @@ fn untidy_show(edit rng: random.Rng) -> List<Day> {
   var days: List<Day> = [day(monday) + rng.below(1500)]
   for _ in 0..2 {
     weekday = Weekday.all[rng.below(7)]
-    plan: Pattern = match rng.below(8) {
+    plan: Pattern = match rng.below(9) {
       0 => :weekly([weekday])
       1 => :weekly(Weekday.all.filter(other => other == weekday or rng.below(3) == 0))
       2 => :every_few_weeks(2, rng.below(14))
@@ -267,6 +300,7 @@ fn untidy_show(edit rng: random.Rng) -> List<Day> {
       4 => :monthly_on_date(28 + rng.below(4))
       5 => :every_few_weeks(3, rng.below(21))
       6 => :every_few_weeks(4, rng.below(28))
+      7 => :twice_monthly_on_weekday(WeekPair.all[rng.below(2)], weekday)
       else => :monthly_on_weekday(WeekOfMonth.all[rng.below(5)], weekday)
     }
 

@@ -3,7 +3,7 @@ import glue
 import server/scenarios { CommandResult, run_command }
 import ./calendar { day, series }
 import ./old_version { OldVersion }
-import ./patterns { slots }
+import ./patterns { Pattern, slots }
 
 const summer_off = """
   show,published,title
@@ -382,6 +382,63 @@ test "six releases three or four weeks apart are a pattern, and five weeks apart
     Five Weeks   Monthly    2026-07-07  No steady schedule           -
     Four Weeks   Monthly    2026-07-03  Every 4 weeks on Fridays     2026-07-03
     Six So Far   Monthly    2026-06-23  Every 3 weeks on Tuesdays    2026-06-23
+
+    """)
+}
+
+fn first_and_third_tuesdays(first: Str, count: Size) -> List<Day> {
+  slots(:twice_monthly_on_weekday(:first_and_third, :tuesday), day(first) - 1, count)
+}
+
+test "twice a month on a weekday is told from every other week" with scenarios {
+  thursdays = Pattern.twice_monthly_on_weekday(:second_and_fourth, :thursday)
+  shows = [
+    ("Council", first_and_third_tuesdays("2025-07-01", 18)),
+    ("Garden", slots(thursdays, day("2025-07-01"), 18)),
+    ("Just Started", first_and_third_tuesdays("2026-01-06", 6)),
+    ("Long Walks", series("2025-07-22", 18, gap: 14)),
+  ]
+
+  expect_report("labels --on 2026-03-26", shows, """
+    Show          Old label    Old next    New label                                        New next
+    Council       Fortnightly  2026-03-31  Twice a month on the first and third Tuesday     2026-04-07
+    Garden        Fortnightly  2026-04-10  Twice a month on the second and fourth Thursday  2026-04-09
+    Just Started  Fortnightly  2026-03-31  Every other Tuesday                              2026-03-31
+    Long Walks    Fortnightly  2026-03-31  Every other Tuesday                              2026-03-31
+
+    """)
+}
+
+test "six release days set a slower pace too, and five don't" with scenarios {
+  shows = [
+    ("Gone Fortnightly", first_and_third_tuesdays("2025-07-01", 18) + days_of_2026("03-31 04-14")),
+    ("Slower By Five", series("2025-09-08", 19) + series("2026-01-19", 5, gap: 21)),
+    ("Slower By Six", series("2025-08-18", 19) + series("2025-12-29", 6, gap: 21)),
+    ("Slowest", series("2025-07-14", 19) + series("2025-11-24", 6, gap: 28)),
+  ]
+
+  expect_report("labels --on 2026-04-14", shows, """
+    Show              Old label    Old next    New label                 New next
+    Gone Fortnightly  Fortnightly  2026-04-28  Every other Tuesday       2026-04-28
+    Slower By Five    Monthly      2026-05-01  Weekly on Mondays         2026-04-20
+    Slower By Six     Monthly      2026-05-04  Every 3 weeks on Mondays  2026-05-04
+    Slowest           Monthly      2026-05-11  Every 4 weeks on Mondays  2026-05-11
+
+    """)
+}
+
+test "a three-weekly show returns in another week, and a twice-a-month one has seasons"
+    with scenarios {
+  terms = ["2023-09-05", "2024-09-03", "2025-09-02"]
+  shows = [
+    ("Other Week", series("2025-10-15", 10, gap: 21) + [day("2026-07-01")]),
+    ("Term Time", terms.flat_map(first => first_and_third_tuesdays(first, 18))),
+  ]
+
+  expect_report("labels --on 2026-07-15", shows, """
+    Show        Old label    Old next    New label                                                      New next
+    Other Week  Monthly      2026-08-01  Every 3 weeks on Wednesdays                                    2026-07-22
+    Term Time   Fortnightly  2026-06-03  Twice a month on the first and third Tuesday, between seasons  2026-09-01
 
     """)
 }

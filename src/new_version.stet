@@ -34,10 +34,12 @@ pub fn forecast(history: History) -> Forecast uses nothing {
     is_weekly_on(result, calendar.weekday(history.days[history.days.size - 1]))
   }
 
+  // Six that are a fortnight apart may instead be on a twice-a-month pattern.
   claim every weeks: WeeksApart {
     if fitting.ends_at_pace(history.days, 7 * weeks) and result is not :inactive {
       result is :scheduled(schedule)
-        and schedule.pattern == :every_few_weeks(weeks, history.days[history.days.size - 1])
+        and (schedule.pattern == :every_few_weeks(weeks, history.days[history.days.size - 1])
+          or (weeks == 2 and fitting.ends_twice_monthly(history.days, schedule.pattern)))
     }
   }
 

@@ -59,6 +59,12 @@ test "a monthly show that skips July and August" {
   expect summary(days, "2026-06-05") == "Monthly on the first Friday, between seasons: 2026-09-04"
 }
 
+test "six releases a fortnight apart leave a show twice a month, while they're all on its days" {
+  days = slots(:twice_monthly_on_weekday(:first_and_third, :tuesday), day("2025-06-30"), 18)
+  expect summary(days, "2026-03-17") == "Twice a month on the first and third Tuesday: 2026-04-07"
+  expect summary(days + [day("2026-03-31")], "2026-03-31") == "Every other Tuesday: 2026-04-14"
+}
+
 test "a late episode doesn't move the next one" {
   days = series("2026-01-05", 10) + [day("2026-03-18")]
   expect summary(days, "2026-03-18") == "Weekly on Mondays: 2026-03-23"

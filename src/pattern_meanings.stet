@@ -19,6 +19,10 @@ spec fn Pattern.covers(self, date: Date) -> Bool {
       :fourth => 22 <= date.day <= 28
       :last => is_in_last(7, date)
     }
+    :twice_monthly_on_weekday(weeks, weekday) => is_on(date, weekday) and match weeks {
+      :first_and_third => date.day <= 7 or 15 <= date.day <= 21
+      :second_and_fourth => 8 <= date.day <= 14 or 22 <= date.day <= 28
+    }
   }
 }
 
@@ -56,6 +60,10 @@ pub spec fn allows(label: Str, date: Date) -> Bool {
     or (label == "Monthly on the third {name}" and 15 <= date.day <= 21)
     or (label == "Monthly on the fourth {name}" and 22 <= date.day <= 28)
     or (label == "Monthly on the last {name}" and is_in_last(7, date))
+    or (label == "Twice a month on the first and third {name}"
+      and (date.day <= 7 or 15 <= date.day <= 21))
+    or (label == "Twice a month on the second and fourth {name}"
+      and (8 <= date.day <= 14 or 22 <= date.day <= 28))
     or any number: time.Day {
       label == "Monthly on the {number}{english_suffix(number)}"
         and (number == date.day or (number > date.day and is_in_last(1, date)))

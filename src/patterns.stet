@@ -16,11 +16,19 @@ pub table WeekOfMonth | title: Str {
   last                | "last"
 }
 
+pub table WeekPair  | earlier: WeekOfMonth | later: WeekOfMonth {
+  first_and_third   | :first               | :third
+  second_and_fourth | :second              | :fourth
+}
+
 pub type Pattern =
   | weekly(Weekdays)
   | every_few_weeks(WeeksApart, Day)  // This holds any one of its slots.
   | monthly_on_date(time.Day)         // A month that's too short uses its last day.
   | monthly_on_weekday(WeekOfMonth, Weekday)
+  | twice_monthly_on_weekday(WeekPair, Weekday)
+
+pub fn Pattern.is_twice_monthly(self) -> Bool { self is :twice_monthly_on_weekday(_, _) }
 
 pub fn Pattern.has_slot(self, day: Day) -> Bool {
   match self {
@@ -28,6 +36,8 @@ pub fn Pattern.has_slot(self, day: Day) -> Bool {
     :every_few_weeks(weeks, slot) => (day - slot) % (7 * weeks) == 0
     :monthly_on_date(number) => calendar.date(day).day == min(number, month_length(day))
     :monthly_on_weekday(week, weekday) => calendar.weekday(day) == weekday and week.has(day)
+    :twice_monthly_on_weekday(weeks, weekday) =>
+      calendar.weekday(day) == weekday and (weeks.earlier.has(day) or weeks.later.has(day))
   }
 }
 
@@ -74,6 +84,7 @@ pub fn Pattern.shortest_break(self) -> Size {
     :weekly(weekdays) => if weekdays.size == 1 { 28 } else { 14 }
     :every_few_weeks(weeks, _) => 3 * 7 * weeks            // Two slots were skipped.
     :monthly_on_date(_) | :monthly_on_weekday(_, _) => 80  // Two months were skipped.
+    :twice_monthly_on_weekday(_, _) => 42
   }
 }
 
@@ -91,6 +102,8 @@ pub fn Pattern.label(self) -> Text {
     :monthly_on_date(31) => "Last day of the month"
     :monthly_on_date(number) => "Monthly on the {number}{ordinal_suffix(number)}"
     :monthly_on_weekday(week, weekday) => "Monthly on the {week.title} {weekday.title}"
+    :twice_monthly_on_weekday(weeks, weekday) =>
+      "Twice a month on the {weeks.earlier.title} and {weeks.later.title} {weekday.title}"
   }
 }
 

@@ -13,6 +13,10 @@ fn planned_in_month(pattern: Pattern, year: Int, month: Int) -> List<Day> {
       choices = dates.filter(date => Weekday.all[date.weekday() - 1] == weekday)
       [choices[if week is :last { choices.size - 1 } else { Int(week) }]]
     }
+    :twice_monthly_on_weekday(weeks, weekday) => {
+      choices = dates.filter(date => Weekday.all[date.weekday() - 1] == weekday)
+      if weeks is :first_and_third { [choices[0], choices[2]] } else { [choices[1], choices[3]] }
+    }
   }
 
   picked.map(date => date.day_number())
@@ -52,6 +56,10 @@ pub fn every_pattern() -> List<Pattern> {
   for number in 1..=31 { all.push(:monthly_on_date(number)) }
   for week in WeekOfMonth.all {
     for weekday in Weekday.all { all.push(:monthly_on_weekday(week, weekday)) }
+  }
+
+  for weeks in WeekPair.all {
+    for weekday in Weekday.all { all.push(:twice_monthly_on_weekday(weeks, weekday)) }
   }
 
   all

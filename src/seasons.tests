@@ -22,6 +22,7 @@ test "a gap that's one day short of a break isn't one" {
     (Pattern.every_few_weeks(4, 0), 84),
     (Pattern.monthly_on_date(1), 80),
     (Pattern.monthly_on_weekday(:first, :thursday), 80),
+    (Pattern.twice_monthly_on_weekday(:first_and_third, :thursday), 42),
   )
 
   expect split([0, shortest - 1], pattern) == [[0, shortest - 1]]
