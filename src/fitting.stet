@@ -1,6 +1,6 @@
 // Finds the pattern that a show's latest release days keep to, if there is one.
 import ./calendar { Day, Weekday }
-import ./patterns { Pattern, WeekOfMonth, WeekPair, Weekdays }
+import ./patterns { DatePair, Pattern, WeekOfMonth, WeekPair, Weekdays }
 import ./seasons
 
 const min_release_days = 6
@@ -181,6 +181,13 @@ fn twice_monthly_patterns_on(day: Day) -> List<Pattern> {
   for weeks in WeekPair.all {
     pattern = Pattern.twice_monthly_on_weekday(weeks, calendar.weekday(day))
     if pattern.has_slot(day) { found.push(pattern) }
+  }
+
+  for earlier in 1..22 {
+    for later in earlier + 10..min(earlier + 20, 31) + 1 {
+      pattern = Pattern.twice_monthly_on_dates(DatePair { earlier, later })
+      if pattern.has_slot(day) { found.push(pattern) }
+    }
   }
 
   found

@@ -1,6 +1,6 @@
 import random
 import ./calendar { day, series }
-import ./patterns { every_pattern, planned_between, slots }
+import ./patterns { every_pattern, on_dates, planned_between, slots }
 
 fn label(days: [Day]) -> Text { find_pattern(days.sorted())?.label() else "none" }
 
@@ -184,7 +184,7 @@ fn model_break(pattern: Pattern) -> Int {
     :every_few_weeks(2, _) => 42
     :every_few_weeks(3, _) => 63
     :every_few_weeks(4, _) => 84
-    :twice_monthly_on_weekday(_, _) => 42
+    :twice_monthly_on_weekday(_, _) | :twice_monthly_on_dates(_) => 42
     else => 80
   }
 }
@@ -243,6 +243,7 @@ fn model_rank(pattern: Pattern, window: [Day]) -> List<Int> {
     :monthly_on_weekday(week, _) => [1, age, 2, Int(week)]
     :every_few_weeks(weeks, _) => [2, age, 0, weeks]
     :twice_monthly_on_weekday(_, _) => [2, age, 1]
+    :twice_monthly_on_dates(pair) => [2, age, 2, pair.earlier, pair.later]
   }
 }
 
@@ -292,7 +293,8 @@ fn untidy_show(edit rng: random.Rng) -> List<Day> {
   var days: List<Day> = [day(monday) + rng.below(1500)]
   for _ in 0..2 {
     weekday = Weekday.all[rng.below(7)]
-    plan: Pattern = match rng.below(9) {
+    earlier = rng.between(1, 11)
+    plan: Pattern = match rng.below(11) {
       0 => :weekly([weekday])
       1 => :weekly(Weekday.all.filter(other => other == weekday or rng.below(3) == 0))
       2 => :every_few_weeks(2, rng.below(14))
@@ -301,6 +303,8 @@ fn untidy_show(edit rng: random.Rng) -> List<Day> {
       5 => :every_few_weeks(3, rng.below(21))
       6 => :every_few_weeks(4, rng.below(28))
       7 => :twice_monthly_on_weekday(WeekPair.all[rng.below(2)], weekday)
+      8 => on_dates(earlier, earlier + rng.between(10, 20))
+      9 => on_dates(rng.between(11, 18), rng.between(28, 31))
       else => :monthly_on_weekday(WeekOfMonth.all[rng.below(5)], weekday)
     }
 

@@ -3,7 +3,7 @@ import glue
 import server/scenarios { CommandResult, run_command }
 import ./calendar { day, series }
 import ./old_version { OldVersion }
-import ./patterns { Pattern, slots }
+import ./patterns { Pattern, on_dates, slots }
 
 const summer_off = """
   show,published,title
@@ -439,6 +439,99 @@ test "a three-weekly show returns in another week, and a twice-a-month one has s
     Show        Old label    Old next    New label                                                      New next
     Other Week  Monthly      2026-08-01  Every 3 weeks on Wednesdays                                    2026-07-22
     Term Time   Fortnightly  2026-06-03  Twice a month on the first and third Tuesday, between seasons  2026-09-01
+
+    """)
+}
+
+fn two_dates(earlier: Int, later: Int, month: Str, count: Size) -> List<Day> {
+  slots(on_dates(earlier, later), day("{month}-01") - 1, count)
+}
+
+test "two dates in the month are a pattern if they're 10 to 20 apart" with scenarios {
+  every_day = series("2025-08-01", 205, gap: 1)
+  shows = [
+    ("Ledger", two_dates(1, 15, "2025-08", 14)),
+    ("Nine Apart", every_day.filter(release => calendar.date(release).day is 1 | 10)),
+    ("Payroll", two_dates(15, 31, "2025-08", 13)),
+    ("Ten Apart", two_dates(2, 12, "2025-08", 14)),
+    ("Twenty Apart", two_dates(10, 30, "2025-08", 13)),
+    ("Twenty-one Apart", every_day.filter(release => calendar.date(release).day is 1 | 22)),
+  ]
+
+  expect_report("labels --on 2026-02-21", shows, """
+    Show              Old label    Old next    New label                               New next
+    Ledger            Fortnightly  2026-03-02  Twice a month on the 1st and 15th       2026-03-01
+    Nine Apart        Fortnightly  2026-02-24  No steady schedule                      -
+    Payroll           Fortnightly  2026-03-02  Twice a month on the 15th and last day  2026-02-28
+    Ten Apart         Fortnightly  2026-02-26  Twice a month on the 2nd and 12th       2026-03-02
+    Twenty Apart      Fortnightly  2026-02-24  Twice a month on the 10th and 30th      2026-02-28
+    Twenty-one Apart  Fortnightly  2026-02-15  No steady schedule                      -
+
+    """)
+}
+
+test "a break is 42 days at twice a month, 63 at three weeks and 84 at four" with scenarios {
+  shows = [
+    ("Dates 41", two_dates(2, 16, "2026-02", 9)),
+    ("Dates 42", two_dates(1, 15, "2026-02", 9)),
+    ("Four 83", series("2025-11-04", 7, gap: 28)),
+    ("Four 84", series("2025-11-03", 7, gap: 28)),
+    ("Three 62", series("2026-01-06", 7, gap: 21)),
+    ("Three 63", series("2026-01-05", 7, gap: 21)),
+  ]
+
+  expect_report("labels --on 2026-07-13", shows, """
+    Show      Old label    Old next    New label                                      New next
+    Dates 41  Fortnightly  2026-06-18  Twice a month on the 2nd and 16th              2026-07-16
+    Dates 42  Fortnightly  2026-06-17  Twice a month on the 1st and 15th, on a break  -
+    Four 83   Monthly      2026-05-19  Every 4 weeks on Tuesdays                      2026-07-14
+    Four 84   Monthly      2026-05-18  Every 4 weeks on Mondays, on a break           -
+    Three 62  Monthly      2026-06-02  Every 3 weeks on Tuesdays                      2026-07-14
+    Three 63  Monthly      2026-06-01  Every 3 weeks on Mondays, on a break           -
+
+    """)
+}
+
+test "bonuses, later episodes and one slip don't hide twice a month or every three weeks"
+    with scenarios {
+  tuesdays = first_and_third_tuesdays("2025-11-04", 18)
+  var one_late = two_dates(1, 15, "2025-11", 18)
+  one_late[9] += 1
+  feed = [
+    rows("Extras", tuesdays),
+    rows("Extras", tuesdays.map(release => Day(release + 7)), "bonus"),
+    rows("Extras", [day("2026-05-07")], title: "Coming soon"),
+    rows("One Late", one_late),
+    rows("One Skipped", series("2025-10-22", 7, gap: 21) + series("2026-04-08", 4, gap: 21)),
+  ]
+
+  expect_report_of_rows("labels --on 2026-05-08", feed, """
+    Show         Old label    Old next    New label                                     New next
+    Extras       Weekly       2026-05-13  Twice a month on the first and third Tuesday  2026-05-19
+    One Late     Fortnightly  2026-05-16  Twice a month on the 1st and 15th             2026-05-15
+    One Skipped  Monthly      2026-05-24  Every 3 weeks on Wednesdays                   2026-05-20
+
+    """)
+}
+
+test "twice-a-month and three-weekly shows are scored by their patterns" with scenarios {
+  shows = [
+    ("Council", first_and_third_tuesdays("2026-01-06", 24)),
+    ("Ledger", two_dates(1, 15, "2026-01", 24)),
+    ("Long Walks", series("2026-01-06", 26, gap: 14)),
+    ("Three Weeks", series("2026-01-06", 17, gap: 21)),
+  ]
+
+  expect_report("score --on 2026-12-31", shows, """
+    Show         Asked  Old right  Old wrong  New right  New wrong  Both  Old off  New off
+    Council         23          3         18         17          1    18      2.0      0.4
+    Ledger          23          0         21         18          0    18      1.6      0.0
+    Long Walks      25         23          0         20          0    20      0.0      0.0
+    Three Weeks     16         14          0         11          0    11      0.0      0.0
+    All shows       87         40         39         66          1    67      1.0      0.1
+
+    Asked: release days that had a later one to predict. Right: named the very day.
+    Both: times that both versions named a day. Off: the average miss on those, in days.
 
     """)
 }

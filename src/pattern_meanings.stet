@@ -11,7 +11,7 @@ spec fn Pattern.covers(self, date: Date) -> Bool {
     :weekly(weekdays) => any weekday in weekdays { is_on(date, weekday) }
     :every_few_weeks(weeks, slot) =>
       date.day_number().floor_mod(7 * weeks) == slot.floor_mod(7 * weeks)
-    :monthly_on_date(number) => date.day == number or (date.day < number and is_in_last(1, date))
+    :monthly_on_date(number) => stands_for(date, number)
     :monthly_on_weekday(week, weekday) => is_on(date, weekday) and match week {
       :first => date.day <= 7
       :second => 8 <= date.day <= 14
@@ -23,7 +23,14 @@ spec fn Pattern.covers(self, date: Date) -> Bool {
       :first_and_third => date.day <= 7 or 15 <= date.day <= 21
       :second_and_fourth => 8 <= date.day <= 14 or 22 <= date.day <= 28
     }
+    :twice_monthly_on_dates(dates) =>
+      stands_for(date, dates.earlier) or stands_for(date, dates.later)
   }
+}
+
+// A month's last day also stands for any number that the month lacks.
+spec fn stands_for(date: Date, number: Int) -> Bool {
+  date.day == number or (date.day < number and is_in_last(1, date))
 }
 
 spec fn is_on(date: Date, weekday: Weekday) -> Bool { date.weekday() == Int(weekday) + 1 }
@@ -65,8 +72,11 @@ pub spec fn allows(label: Str, date: Date) -> Bool {
     or (label == "Twice a month on the second and fourth {name}"
       and (8 <= date.day <= 14 or 22 <= date.day <= 28))
     or any number: time.Day {
-      label == "Monthly on the {number}{english_suffix(number)}"
-        and (number == date.day or (number > date.day and is_in_last(1, date)))
+      label == "Monthly on the {number}{english_suffix(number)}" and stands_for(date, number)
+    }
+    or any one: time.Day, other: time.Day {
+      label == "Twice a month on the {spoken_date(one)} and {spoken_date(other)}"
+        and (stands_for(date, one) or stands_for(date, other))
     }
 }
 
@@ -80,6 +90,10 @@ spec fn weekday_name(number: Int) -> Str {
     6 => "Saturday"
     else => "Sunday"
   }
+}
+
+spec fn spoken_date(number: Int) -> Text {
+  if number == 31 { "last day" } else { "{number}{english_suffix(number)}" }
 }
 
 spec fn english_suffix(number: Int) -> Str {

@@ -21,24 +21,34 @@ pub table WeekPair  | earlier: WeekOfMonth | later: WeekOfMonth {
   second_and_fourth | :second              | :fourth
 }
 
+pub data DatePair { earlier: time.Day, later: time.Day } where 10 <= later - earlier <= 20
+
 pub type Pattern =
   | weekly(Weekdays)
   | every_few_weeks(WeeksApart, Day)  // This holds any one of its slots.
   | monthly_on_date(time.Day)         // A month that's too short uses its last day.
   | monthly_on_weekday(WeekOfMonth, Weekday)
   | twice_monthly_on_weekday(WeekPair, Weekday)
+  | twice_monthly_on_dates(DatePair)
 
-pub fn Pattern.is_twice_monthly(self) -> Bool { self is :twice_monthly_on_weekday(_, _) }
+pub fn Pattern.is_twice_monthly(self) -> Bool {
+  self is :twice_monthly_on_weekday(_, _) | :twice_monthly_on_dates(_)
+}
 
 pub fn Pattern.has_slot(self, day: Day) -> Bool {
   match self {
     :weekly(weekdays) => weekdays.has(calendar.weekday(day))
     :every_few_weeks(weeks, slot) => (day - slot) % (7 * weeks) == 0
-    :monthly_on_date(number) => calendar.date(day).day == min(number, month_length(day))
+    :monthly_on_date(number) => is_on_date(day, number)
     :monthly_on_weekday(week, weekday) => calendar.weekday(day) == weekday and week.has(day)
     :twice_monthly_on_weekday(weeks, weekday) =>
       calendar.weekday(day) == weekday and (weeks.earlier.has(day) or weeks.later.has(day))
+    :twice_monthly_on_dates(dates) => is_on_date(day, dates.earlier) or is_on_date(day, dates.later)
   }
+}
+
+fn is_on_date(day: Day, number: time.Day) -> Bool {
+  calendar.date(day).day == min(number, month_length(day))
 }
 
 fn month_length(day: Day) -> Int {
@@ -84,7 +94,7 @@ pub fn Pattern.shortest_break(self) -> Size {
     :weekly(weekdays) => if weekdays.size == 1 { 28 } else { 14 }
     :every_few_weeks(weeks, _) => 3 * 7 * weeks            // Two slots were skipped.
     :monthly_on_date(_) | :monthly_on_weekday(_, _) => 80  // Two months were skipped.
-    :twice_monthly_on_weekday(_, _) => 42
+    :twice_monthly_on_weekday(_, _) | :twice_monthly_on_dates(_) => 42
   }
 }
 
@@ -100,10 +110,12 @@ pub fn Pattern.label(self) -> Text {
     :every_few_weeks(2, slot) => "Every other {calendar.weekday(slot).title}"
     :every_few_weeks(weeks, slot) => "Every {weeks} weeks on {calendar.weekday(slot).title}s"
     :monthly_on_date(31) => "Last day of the month"
-    :monthly_on_date(number) => "Monthly on the {number}{ordinal_suffix(number)}"
+    :monthly_on_date(number) => "Monthly on the {date_name(number)}"
     :monthly_on_weekday(week, weekday) => "Monthly on the {week.title} {weekday.title}"
     :twice_monthly_on_weekday(weeks, weekday) =>
       "Twice a month on the {weeks.earlier.title} and {weeks.later.title} {weekday.title}"
+    :twice_monthly_on_dates(dates) =>
+      "Twice a month on the {date_name(dates.earlier)} and {date_name(dates.later)}"
   }
 }
 
@@ -114,6 +126,10 @@ fn weekly_label(weekdays: Weekdays) -> Text {
   names = weekdays.map(weekday => "{weekday.title}s")
   if names.size == 1 { return "Weekly on {names[0]}" }
   "{names[..names.size - 1].join(", ")} and {names[names.size - 1]}"
+}
+
+fn date_name(number: time.Day) -> Text {
+  if number == 31 { "last day" } else { "{number}{ordinal_suffix(number)}" }
 }
 
 table ordinal_suffix(number: time.Day) -> Str {

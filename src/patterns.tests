@@ -17,6 +17,10 @@ fn planned_in_month(pattern: Pattern, year: Int, month: Int) -> List<Day> {
       choices = dates.filter(date => Weekday.all[date.weekday() - 1] == weekday)
       if weeks is :first_and_third { [choices[0], choices[2]] } else { [choices[1], choices[3]] }
     }
+    :twice_monthly_on_dates(pair) => [
+      dates[pair.earlier - 1],
+      dates.get(pair.later - 1) else dates[dates.size - 1],
+    ]
   }
 
   picked.map(date => date.day_number())
@@ -43,6 +47,10 @@ pub fn slots(pattern: Pattern, after: Day, count: Size) -> List<Day> {
   copy days[..count]
 }
 
+pub fn on_dates(earlier: time.Day, later: time.Day) -> Pattern {
+  :twice_monthly_on_dates(DatePair { earlier, later })
+}
+
 pub fn every_pattern() -> List<Pattern> {
   var all = List<Pattern>()
   for bits in 1..128 {
@@ -60,6 +68,10 @@ pub fn every_pattern() -> List<Pattern> {
 
   for weeks in WeekPair.all {
     for weekday in Weekday.all { all.push(:twice_monthly_on_weekday(weeks, weekday)) }
+  }
+
+  for apart in 10..=20 {
+    for later in apart + 1..=31 { all.push(on_dates(later - apart, later)) }
   }
 
   all
@@ -97,6 +109,7 @@ test "weekly and fortnightly slots" {
 test "a month that's too short uses its last day" {
   expect next_three(:monthly_on_date(30), "2024-01-01") == "2024-01-30 2024-02-29 2024-03-30"
   expect next_three(:monthly_on_date(31), "2026-01-31") == "2026-02-28 2026-03-31 2026-04-30"
+  expect next_three(on_dates(10, 30), "2026-02-01") == "2026-02-10 2026-02-28 2026-03-10"
 }
 
 test "the fourth Friday isn't always the last" {
@@ -137,6 +150,8 @@ test "labels" {
   expect Pattern.monthly_on_date(22).label() == "Monthly on the 22nd"
   expect Pattern.monthly_on_date(31).label() == "Last day of the month"
   expect Pattern.monthly_on_weekday(:last, :friday).label() == "Monthly on the last Friday"
+  expect on_dates(3, 22).label() == "Twice a month on the 3rd and 22nd"
+  expect on_dates(21, 31).label() == "Twice a month on the 21st and last day"
 }
 
 test "every day of the month has its ordinal" {

@@ -23,6 +23,7 @@ test "a gap that's one day short of a break isn't one" {
     (Pattern.monthly_on_date(1), 80),
     (Pattern.monthly_on_weekday(:first, :thursday), 80),
     (Pattern.twice_monthly_on_weekday(:first_and_third, :thursday), 42),
+    (patterns.on_dates(1, 15), 42),
   )
 
   expect split([0, shortest - 1], pattern) == [[0, shortest - 1]]
