@@ -32,11 +32,14 @@ pub fn find_pattern(days: [Day]) -> Pattern? {
   pace = steady_pace(days) else return fit_windows(days)
 
   // A twice-a-month show can go for months with every gap a fortnight.
-  if pace is :every_few_weeks(2, _)
-      and fit_windows(days) is some(fitted)
-      and fitted.is_twice_monthly()
-      and days.last_items(min_release_days).all(day => fitted.has_slot(day)) {
-    return fitted
+  if pace is :every_few_weeks(2, latest) {
+    run = days.last_items(min_release_days)
+    rivals = twice_monthly_patterns_on(latest).filter(rival => run.all(day => rival.has_slot(day)))
+
+    // Most fortnightly runs have no rival, and are spared the cost of fitting.
+    if not rivals.is_empty() and fit_windows(days) is some(fitted) and rivals.has(fitted) {
+      return fitted
+    }
   }
 
   pace
@@ -47,7 +50,7 @@ fn fit_windows(days: [Day]) -> Pattern? {
     window = days.last_items(size)
     if not is_enough_evidence(window) { continue }
 
-    fits = candidates(window).map(pattern => measure(pattern, window))
+    fits = candidates(window).filter_map(pattern => measure(pattern, window))
     convincing = fits.filter(fit => fit.is_convincing(window))
     if convincing.max_by(fit => fit.accuracy()) is some(best) { return best.pattern }
   }
@@ -183,10 +186,11 @@ fn twice_monthly_patterns_on(day: Day) -> List<Pattern> {
     if pattern.has_slot(day) { found.push(pattern) }
   }
 
+  date = calendar.date(day)
   for earlier in 1..22 {
     for later in earlier + 10..min(earlier + 20, 31) + 1 {
-      pattern = Pattern.twice_monthly_on_dates(DatePair { earlier, later })
-      if pattern.has_slot(day) { found.push(pattern) }
+      dates = DatePair { earlier, later }
+      if dates.has(date) { found.push(:twice_monthly_on_dates(dates)) }
     }
   }
 
@@ -209,9 +213,14 @@ data Fit {
 
 // A break counts as one missed slot however long it is, so a summer off costs a weekly show little.
 // It can't be free, or a monthly show would pass for a weekly one with very short seasons.
-fn measure(pattern: Pattern, days: [Day]) -> Fit {
+// Most candidates are hopeless, so this returns none as soon as one can't be convincing.
+fn measure(pattern: Pattern, days: [Day]) -> Fit? {
+  if has_too_many_strays(pattern.in_any_season(), days) { return none }
+
   all_seasons = seasons.split(days, pattern)
   var fit = Fit { pattern, missed: all_seasons.size - 1 }
+  if 3 * fit.missed > days.size { return none }
+
   for index, season in all_seasons {
     is_latest = index == all_seasons.size - 1
     followed = if is_latest { pattern } else { realigned(pattern, season) }
@@ -220,10 +229,21 @@ fn measure(pattern: Pattern, days: [Day]) -> Fit {
     fit.strays += season.size - kept
     for i in 1..season.size {
       fit.missed += missed_between(followed, season[i - 1], season[i])
+      if 3 * fit.missed > days.size { return none }
     }
   }
 
   fit
+}
+
+fn has_too_many_strays(pattern: Pattern, days: [Day]) -> Bool {
+  var strays = 0
+  for day in days {
+    if not pattern.has_slot(day) { strays += 1 }
+    if 4 * strays > days.size { return true }
+  }
+
+  false
 }
 
 fn count_on_slots(pattern: Pattern, days: [Day]) -> Int { days.count(day => pattern.has_slot(day)) }

@@ -39,16 +39,20 @@ pub fn Pattern.has_slot(self, day: Day) -> Bool {
   match self {
     :weekly(weekdays) => weekdays.has(calendar.weekday(day))
     :every_few_weeks(weeks, slot) => (day - slot) % (7 * weeks) == 0
-    :monthly_on_date(number) => is_on_date(day, number)
+    :monthly_on_date(number) => is_on_date(calendar.date(day), number)
     :monthly_on_weekday(week, weekday) => calendar.weekday(day) == weekday and week.has(day)
     :twice_monthly_on_weekday(weeks, weekday) =>
       calendar.weekday(day) == weekday and (weeks.earlier.has(day) or weeks.later.has(day))
-    :twice_monthly_on_dates(dates) => is_on_date(day, dates.earlier) or is_on_date(day, dates.later)
+    :twice_monthly_on_dates(dates) => dates.has(calendar.date(day))
   }
 }
 
-fn is_on_date(day: Day, number: time.Day) -> Bool {
-  calendar.date(day).day == min(number, month_length(day))
+fn is_on_date(date: Date, number: time.Day) -> Bool {
+  date.day == min(number, time.days_in_month(date.year, date.month))
+}
+
+pub fn DatePair.has(self, date: Date) -> Bool {
+  is_on_date(date, @earlier) or is_on_date(date, @later)
 }
 
 fn month_length(day: Day) -> Int {
