@@ -166,6 +166,35 @@ test "only a twice-a-month show's own days count toward its six" {
   expect find_pattern(days + [day("2026-05-19")]) == first_and_third_tuesday
 }
 
+fn expect_tie(days: [Day], winner: Pattern, loser: Pattern) {
+  expect model_accuracy(loser, days) == model_accuracy(winner, days)
+  expect find_pattern(days) == winner
+}
+
+test "a fortnightly pattern wins a tie with twice a month, even if the latest release is off it" {
+  days = series(tuesday, 7, gap: 14) + [day("2026-04-07")]
+  expect_tie(days, winner: :every_few_weeks(2, day("2026-03-31")), loser: first_and_third_tuesday)
+}
+
+test "a tie between pairs of dates goes to the later release, and then to the smaller dates" {
+  unsettled = dates("""
+    2026-01-01 2026-01-15 2026-02-01 2026-02-15 2026-03-01
+    2026-03-16 2026-04-01 2026-04-16 2026-05-01
+    """)
+  expect_tie(unsettled, winner: on_dates(1, 15), loser: on_dates(1, 16))
+  expect_tie(
+    dates("2025-12-01") + unsettled + dates("2026-05-15 2026-05-16"),
+    winner: on_dates(1, 16),
+    loser: on_dates(1, 15),
+  )
+
+  unsettled_first = dates("""
+    2026-01-15 2026-02-01 2026-02-15 2026-03-01 2026-03-15
+    2026-04-02 2026-04-15 2026-05-02 2026-05-15
+    """)
+  expect_tie(unsettled_first, winner: on_dates(1, 15), loser: on_dates(2, 15))
+}
+
 // What follows is a plain model of the rules in NOTES.md. It tries every pattern, and calls none of
 // the code that's being tested.
 

@@ -1,6 +1,6 @@
 import random
 import ./calendar { day, series }
-import ./patterns { slots }
+import ./patterns { every_pattern, slots }
 
 fn summary(days: [Day], today: Str) -> Text {
   found = forecast(History(days, day(today)))
@@ -118,6 +118,19 @@ test "a show that keeps any pattern exactly is predicted exactly" (
   days = slots(pattern, start, count * 3)
   today = days[days.size - 1] + wait
   expect forecast(History(days, today)).next_day() == slots(pattern, today, 1)[0]
+}
+
+// Three years of first days put a leap day everywhere that it can be in a window, and nowhere.
+test "twelve exact releases are enough for twice a month, or every two, three or four weeks" {
+  pattern =
+    each(every_pattern().filter(one => one.is_twice_monthly() or one is :every_few_weeks(_, _)))
+  days = slots(pattern, day("2022-12-31"), 72 + 25)
+  for first in 0..72 {
+    for end in first + 12..=first + 25 {
+      found = forecast(History(days[first..end], days[end - 1]))
+      expect found.label() == pattern.label() and found.next_day() == days[end]
+    }
+  }
 }
 
 // Generated numbers seldom make a pattern, so histories are built from runs of these gaps.
