@@ -13,20 +13,23 @@ and a folder beside it, main.foreign, that has to stay with it.
 
     $ tmp/main sample > tmp/feeds.csv
     $ tmp/main labels tmp/feeds.csv --on 2026-09-15
-    Show            Old label     Old next    New label                              New next
-    All at Once     Occasional    2027-03-01  Too few releases                       -
-    Book Club       Monthly       2026-10-07  Monthly on the first Sunday            2026-10-04
-    Brand New       Weekly        2026-09-17  Too few releases                       -
-    Cold Cases      Weekly        2026-07-01  Weekly on Wednesdays, between seasons  2026-11-04
-    Every Ten Days  Weekly        2026-09-23  No steady schedule                     -
-    Kitchen Table   Twice a week  2026-09-19  Tuesdays and Fridays                   2026-09-18
-    Long Walks      Fortnightly   2026-09-24  Every other Thursday                   2026-09-24
-    Morning Brief   Daily         2026-09-16  Every weekday                          2026-09-16
-    Moving Day      Weekly        2026-09-18  Weekly on Fridays                      2026-09-18
-    Pay Day         Monthly       2026-10-16  Monthly on the 15th                    2026-10-15
-    Signed Off      Weekly        2025-01-04  Inactive                               -
-    Summer Tides    Monthly       2026-10-05  Weekly on Mondays, in season           2026-09-21
-    Whenever        Weekly        2026-08-29  No steady schedule                     -
+    Show            Old label     Old next    New label                                     New next
+    All at Once     Occasional    2027-03-01  Too few releases                              -
+    Book Club       Monthly       2026-10-07  Monthly on the first Sunday                   2026-10-04
+    Brand New       Weekly        2026-09-17  Too few releases                              -
+    Cold Cases      Weekly        2026-07-01  Weekly on Wednesdays, between seasons         2026-11-04
+    Every Ten Days  Weekly        2026-09-23  No steady schedule                            -
+    Kitchen Table   Twice a week  2026-09-19  Tuesdays and Fridays                          2026-09-18
+    Long Walks      Fortnightly   2026-09-24  Every other Thursday                          2026-09-24
+    Morning Brief   Daily         2026-09-16  Every weekday                                 2026-09-16
+    Moving Day      Weekly        2026-09-18  Weekly on Fridays                             2026-09-18
+    Pay Day         Monthly       2026-10-16  Monthly on the 15th                           2026-10-15
+    Signed Off      Weekly        2025-01-04  Inactive                                      -
+    Summer Tides    Monthly       2026-10-05  Weekly on Mondays, in season                  2026-09-21
+    Whenever        Weekly        2026-08-29  No steady schedule                            -
+    Wild Places     Monthly       2026-09-30  Every 3 weeks on Wednesdays                   2026-09-30
+    Works Council   Fortnightly   2026-09-29  Twice a month on the first and third Tuesday  2026-10-06
+    Your Money      Fortnightly   2026-09-30  Twice a month on the 1st and 15th             2026-10-01
 
 `score` replays each show. At the end of each release day, it asks both versions for the next one:
 
@@ -45,7 +48,10 @@ and a folder beside it, main.foreign, that has to stay with it.
     Signed Off        103         95          6         95          3    98      0.1      0.0
     Summer Tides      173        137         34        158          9   167      3.0      1.2
     Whenever          114          3        109          0          0     0        -        -
-    All shows        2425       1392       1007       2003         95  2098      1.7      0.3
+    Wild Places        66         50         14         58          3    61      1.4      0.7
+    Works Council      95          5         88         89          1    90      2.0      0.0
+    Your Money         94          2         90         86          3    89      1.6      0.0
+    All shows        2680       1449       1199       2236        102  2338      1.7      0.3
 
     Asked: release days that had a later one to predict. Right: named the very day.
     Both: times that both versions named a day. Off: the average miss on those, in days.

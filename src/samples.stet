@@ -8,6 +8,7 @@ import ./feeds { Episode, Show }
 const first_day = Date { year: 2023, month: 1, day: 2 }.day_number()  // a Monday
 const last_day = Date { year: 2026, month: 12, day: 31 }.day_number()
 
+// The shows draw on one run of random numbers, so a new one goes last, to leave the others alone.
 table Sample   | title: Str       | late_percent: Int | skipped_percent: Int {
   binge        | "All at Once"    | 0                 | 0
   first_sunday | "Book Club"      | 4                 | 0
@@ -22,6 +23,9 @@ table Sample   | title: Str       | late_percent: Int | skipped_percent: Int {
   ended        | "Signed Off"     | 3                 | 0
   summers_off  | "Summer Tides"   | 3                 | 0
   erratic      | "Whenever"       | 0                 | 92
+  three_weeks  | "Wild Places"    | 4                 | 2
+  two_tuesdays | "Works Council"  | 3                 | 0
+  two_dates    | "Your Money"     | 4                 | 0
 }
 
 fn Sample.is_due(self, day: Day) -> Bool {
@@ -42,6 +46,9 @@ fn Sample.is_due(self, day: Day) -> Bool {
     :ended => weekday is :saturday and date.year < 2025
     :summers_off => weekday is :monday and date.month is not 7 | 8
     :erratic => true
+    :three_weeks => age % 21 == 2
+    :two_tuesdays => weekday is :tuesday and date.day is 1..=7 | 15..=21
+    :two_dates => date.day is 1 | 15
   }
 }
 

@@ -26,6 +26,9 @@ test "the new version gives each sample the label that it was made for" {
     ("Signed Off", "Inactive"),
     ("Summer Tides", "Weekly on Mondays, in season"),
     ("Whenever", "No steady schedule"),
+    ("Wild Places", "Every 3 weeks on Wednesdays"),
+    ("Works Council", "Twice a month on the first and third Tuesday"),
+    ("Your Money", "Twice a month on the 1st and 15th"),
   ]
 }
 
