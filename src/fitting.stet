@@ -1,4 +1,5 @@
 // Finds the pattern that a show's latest release days keep to, if there is one.
+import time { Date }
 import ./calendar { Day, Weekday }
 import ./patterns { DatePair, Pattern, WeekOfMonth, WeekPair, Weekdays }
 import ./seasons
@@ -123,11 +124,16 @@ pub proof fn evidence_only_grows(days: [Day], end: Int) {
 
 // Of two patterns that fit as well, the earlier in this list wins.
 fn candidates(days: [Day]) -> List<Pattern> {
-  // No monthly or twice-a-month pattern is overlooked while one of the latest three releases is on
-  // it.
+  // No monthly pattern is overlooked while one of the latest three releases is on it.
   claim every pattern: Pattern {
-    if (is_monthly(pattern) or pattern.is_twice_monthly())
-        and days.last_items(3).any(day => pattern.has_slot(day)) {
+    if is_monthly(pattern) and days.last_items(3).any(day => pattern.has_slot(day)) {
+      result.has(pattern)
+    }
+  }
+
+  // Nor is a twice-a-month one.
+  claim every pattern: Pattern {
+    if pattern.is_twice_monthly() and days.last_items(3).any(day => pattern.has_slot(day)) {
       result.has(pattern)
     }
   }
@@ -141,8 +147,19 @@ fn candidates(days: [Day]) -> List<Pattern> {
     for pattern in monthly_patterns_on(day) { found.push_unique(pattern) }
   }
 
-  // These lose a tie to any of those above, whichever release they're on.
-  for day in reverse days.last_items(strays_to_drop) {
+  found + rarer_candidates(days.last_items(strays_to_drop))
+}
+
+// These lose a tie to any other pattern, whichever release they're on.
+fn rarer_candidates(latest: [Day]) -> List<Pattern> {
+  claim every pattern: Pattern {
+    if pattern.is_twice_monthly() and latest.any(day => pattern.has_slot(day)) {
+      result.has(pattern)
+    }
+  }
+
+  var found = List<Pattern>()
+  for day in reverse latest {
     found.push(:every_few_weeks(3, day))
     found.push(:every_few_weeks(4, day))
     for pattern in twice_monthly_patterns_on(day) { found.push_unique(pattern) }
@@ -180,17 +197,37 @@ fn twice_monthly_patterns_on(day: Day) -> List<Pattern> {
     if pattern.is_twice_monthly() and pattern.has_slot(day) { result.has(pattern) }
   }
 
+  claim every pattern in result { pattern.is_twice_monthly() }
+
   var found = List<Pattern>()
   for weeks in WeekPair.all {
     pattern = Pattern.twice_monthly_on_weekday(weeks, calendar.weekday(day))
     if pattern.has_slot(day) { found.push(pattern) }
   }
 
-  date = calendar.date(day)
+  for dates in date_pairs_on(calendar.date(day)) { found.push(:twice_monthly_on_dates(dates)) }
+
+  found
+}
+
+fn date_pairs_on(date: Date) -> List<DatePair> {
+  claim every pair: DatePair {
+    if pair.has(date) { result.has(pair) }
+  }
+
+  var found = List<DatePair>()
   for earlier in 1..22 {
+    invariant every pair: DatePair {
+      if pair.earlier < earlier and pair.has(date) { found.has(pair) }
+    }
+
     for later in earlier + 10..min(earlier + 20, 31) + 1 {
+      invariant every pair: DatePair {
+        if (pair.earlier, pair.later) < (earlier, later) and pair.has(date) { found.has(pair) }
+      }
+
       dates = DatePair { earlier, later }
-      if dates.has(date) { found.push(:twice_monthly_on_dates(dates)) }
+      if dates.has(date) { found.push(dates) }
     }
   }
 

@@ -45,6 +45,17 @@ pub proof fn label_allows_each_slot(pattern: Pattern, day: Day) {
   require pattern.in_any_season().has_slot(day)
 
   claim allows(pattern.label(), calendar.date(day))
+
+  if pattern is :twice_monthly_on_dates(dates) {
+    two_dates_are_allowed(pattern.label(), dates.earlier, dates.later, calendar.date(day))
+  }
+}
+
+proof fn two_dates_are_allowed(label: Str, one: time.Day, other: time.Day, date: Date) {
+  require label == "Twice a month on the {spoken_date(one)} and {spoken_date(other)}"
+  require stands_for(date, one) or stands_for(date, other)
+
+  claim allows(label, date)
 }
 
 // A pattern's own words can't be mistaken for a break, or for a show with no schedule.
