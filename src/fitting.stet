@@ -217,10 +217,6 @@ fn date_pairs_on(date: Date) -> List<DatePair> {
 
   var found = List<DatePair>()
   for earlier in 1..22 {
-    invariant every pair: DatePair {
-      if pair.earlier < earlier and pair.has(date) { found.has(pair) }
-    }
-
     for later in earlier + 10..min(earlier + 20, 31) + 1 {
       invariant every pair: DatePair {
         if (pair.earlier, pair.later) < (earlier, later) and pair.has(date) { found.has(pair) }
