@@ -1,7 +1,10 @@
 # Notes
 
 ## Open questions
-None.
+1. When two tied patterns both have the latest release, should the release before it decide? Today
+   each pattern goes by its own latest release alone, as ties always have, and then by the fixed
+   order. So a show that has moved from the 1st and 15th to the 1st and 16th, and has used each as
+   often, is promised the 15th once it has posted on the 1st.
 
 ## Rules that must always hold
 1. A prediction never uses an episode released after the date it was made for.

@@ -2,8 +2,9 @@
 
 A podcast directory labels each show by the average gap between its latest releases, so a weekly
 show that took the summer off is called monthly. `next-episode` keeps the directory's Python trailer
-filter, and replaces the labeling with weekday, fortnightly and monthly patterns that are fitted
-within seasons. It shows both versions' labels, and scores their predictions against later episodes.
+filter, and replaces the labeling with patterns that are fitted within seasons: weekdays, every two,
+three or four weeks, and once or twice a month. It shows both versions' labels, and scores their
+predictions against later episodes.
 
 ## Running it
 Build it with `stet build`, which needs Python 3.11 or later and a C compiler. That writes tmp/main,
@@ -74,12 +75,20 @@ The exit code is 1 for malformed feeds, 2 for a wrong option or a file that can'
 the Python module fails or output is lost. It's 2 as well if main.foreign is missing, and 101 if the
 process that starts Python is killed.
 
-For a million episodes in 5,000 shows, `labels` took 5 seconds and `score` 70, in about 200 MB.
+For a million episodes in 5,000 shows, `labels` took 3 seconds and `score` 36, in about 200 MB.
 `score` is slower for a show whose label has to be traced back through many breaks: 200 in a row,
 with extras in each, took 2 seconds, and 900 took 36.
 
 The old version is directory/release_schedule.py, and the new one starts in src/new_version.stet.
 NOTES.md has the thresholds that each uses.
+
+## Two limits
+- A young twice-a-month show reads as fortnightly until its first longer gap, and a fortnightly one
+  that slips a week can read as twice a month. The first and third Tuesdays of January to March 2026
+  are all two weeks apart, so a show that began then is "Every other Tuesday" until April 7.
+- A new pace holds only while the latest six releases are exact, and then the show is fitted as any
+  other. So a fortnightly show that has been weekly for seven weeks, and skips one, is "Every other
+  Tuesday" again.
 
 ## Bonus episodes
 The new version goes by regular episodes alone. Its label and date are what they'd be without the
@@ -121,12 +130,13 @@ The proofs start from each show's episodes as they were read, and are about runs
 - **Evidence.** The new version finds too few releases exactly when a show has under six release
   days, or their gaps add up to under three weeks, with each counted as seven days at most. Any
   other show is "Inactive" exactly when it has been quiet for over 365 days. It names a pattern only
-  if six release days fall on it (for a fortnightly one, on its weekday), and one of the latest
-  three does. Those six may be from any time in its history. A pattern is fitted only if the latest
-  24, 12 or 6 release days have three weeks by that same count.
+  if six release days fall on it (for one of every two, three or four weeks, on its weekday), and
+  one of the latest three does. Those six may be from any time in its history. A pattern is fitted
+  only if the latest 24, 12 or 6 release days have three weeks by that same count.
 - **A change of pace.** A show whose latest six release days are each exactly a week after the one
-  before is weekly on that day, whatever came earlier, unless it's "Inactive". At two weeks each,
-  it's fortnightly, in step with them.
+  before is weekly on that day, whatever came earlier, unless it's "Inactive". At three or four
+  weeks each, it has that pace, in step with them. At two weeks each, it's either fortnightly, in
+  step with them, or has a twice-a-month pattern that all six are on. Which of those is only tested.
 - **Coming back.** A show that meets the conditions above has the weekly pattern for its weekday,
   as long as it hasn't been quiet for over 365 days.
 - **Breaks.** A show with a pattern is on a break once it has been quiet for that pattern's shortest
@@ -134,7 +144,8 @@ The proofs start from each show's episodes as they were read, and are about runs
   pattern, and is never promised a return. How long each pattern's break is, is only tested.
 - **Promised dates.** A date from the new version is after the day it's asked on, and falls on the
   pattern that it found. Outside a break there's always one, unless the calendar ends, and it's the
-  pattern's first. A fortnightly show may return from a break in either week.
+  pattern's first. A show that posts every two, three or four weeks may return from a break on its
+  weekday in any week.
 - **Labels.** A new label's words cover the date that goes with it: its weekday, or its place in the
   month. It ends "on a break" or "between seasons" exactly when the show is on a break, and one that
   ends "on a break" has no date. The table that `labels` lays out has each version's label beside
@@ -149,10 +160,15 @@ The proofs start from each show's episodes as they were read, and are about runs
 - That any other show is fitted with the right pattern, or any at all, from releases that are enough
   evidence by themselves. Also that five steady releases don't set a pace, and that a show keeps its
   pattern only under the conditions above. These are compared with plain models on made-up shows.
+- Which pattern wins a tie.
+- That twelve or more release days, exactly twice a month or every two, three or four weeks, get
+  that pattern's label and next date. Every such pattern is tried with 12 to 25 release days, from
+  each of its days in three years.
 - Which spellings of a type make a bonus, and that a title never does.
 - Which shows have seasons, when each starts and ends, and which of the pattern's days a return
   is on.
-- That a label names no more days than its pattern has, and whether it says "in season".
+- That a label names no more days than its pattern has, how many weeks apart it says they are, and
+  whether it says "in season".
 - Reading CSV and options, giving each episode its row's date, grouping rows into shows, and today's
   date when there's no `--on`.
 - Which shows get a row in either table, which scores go in which row and column, their averages,

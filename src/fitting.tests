@@ -146,6 +146,12 @@ test "a tie goes to the pattern of the later release, and then to the fourth wee
   expect label(fourth_and_last) == "Monthly on the fourth Friday"
 }
 
+test "a new pace holds only while the latest six releases are exact" {
+  days = series("2025-06-03", 20, gap: 14) + series("2026-03-03", 7)
+  expect label(days) == "Weekly on Tuesdays"
+  expect label(days + [day("2026-04-28")]) == "Every other Tuesday"
+}
+
 const first_and_third_tuesday = Pattern.twice_monthly_on_weekday(:first_and_third, :tuesday)
 
 test "a young twice-a-month show is fortnightly until its first longer gap" {
