@@ -11,8 +11,8 @@
 2. Several episodes posted on one day count as one release day.
 3. A show with too little evidence gets no promised schedule, and time off counts for a week at
    most. Every pattern needs the same evidence.
-4. A weekly show that comes back from a break on its usual day is still weekly on that day. README.md
-   says which shows that covers. Keeping a label is bound by rules 1 and 3 too.
+4. A weekly show that comes back from a break on its usual day is still weekly on that day.
+   README.md says which shows that covers. Keeping a label is bound by rules 1 and 3 too.
 5. The new version never promises a date that has passed, or one that contradicts its label.
 6. A trailer never counts as a release, and the directory's own filter says what a trailer is.
 7. Both versions are scored on the same questions, and keeping quiet never counts as being right.
