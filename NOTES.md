@@ -1,10 +1,10 @@
 # Notes
 
 ## Open questions
-1. When two tied patterns both have the latest release, should the release before it decide? Today
-   each pattern goes by its own latest release alone, as ties always have, and then by the fixed
-   order. So a show that has moved from the 1st and 15th to the 1st and 16th, and has used each as
-   often, is promised the 15th once it has posted on the 1st.
+1. What should a show with a rough schedule be promised once it's overdue? The ticket gives it its
+   latest release day plus N days, as the old version does, but from that day on, rule 5 forbids
+   that date. Today the rule wins: until its break, the show keeps "About every N days" and has no
+   date. It could instead be given the next multiple of N days that's still to come.
 
 ## Rules that must always hold
 1. A prediction never uses an episode released after the date it was made for.
@@ -21,6 +21,10 @@
 9. A show with twelve or more release days, which are exactly the days of one twice-a-month pattern
    or of one every two, three or four weeks, has that pattern's label and next date on its latest
    release day.
+10. A rough schedule only ever takes the place of "No steady schedule". A show that has a pattern,
+    or is "Too few releases" or "Inactive", keeps that label and its date.
+11. The N in "About every N days" is never less than the shortest of the five gaps between the
+    show's latest six release days, or more than the longest.
 
 ## Other rules
 Both versions:
@@ -30,7 +34,8 @@ Both versions:
 - A prediction is made for the day on which the listener asks. That day's episodes are known, and
   the prediction is of the first release day after it.
 - Enough evidence is three release days for the old version. For the new one, it's six that keep to
-  one pattern, and three weeks of releases, toward which each gap counts for seven days at most.
+  one pattern or rough schedule, and three weeks of releases, toward which each gap counts for seven
+  days at most.
 
 The old version:
 - A feed's type of `full`, `bonus` or `trailer` is believed. Otherwise a trailer is known by a title
@@ -45,7 +50,7 @@ The new version:
   or a month's first to fourth or last weekday. A twice-a-month pattern is the first and third or
   the second and fourth of one weekday, or two dates whose numbers differ by 10 to 20. A month
   that's too short for a date uses its last day, and a label calls the 31st the last day. Any other
-  rhythm, such as every ten days, is "No steady schedule".
+  rhythm, such as every ten days, can only be a rough schedule.
 - If the latest six release days are each exactly a week after the one before, the pattern is weekly
   on that day, whatever came earlier. At two, three or four weeks each, it has that pace, in step
   with them. The exception is six that are two weeks apart, and are all on a twice-a-month pattern
@@ -54,7 +59,13 @@ The new version:
   failing that 12, or 6. They have to be enough evidence by themselves. Three quarters of them have
   to be on the pattern, and three quarters of the pattern's days have to have a release. One gap
   counts for two missed days at most, and a break for one. The most accurate pattern wins.
-- A show with six release days and three weeks in all, but no pattern, is "No steady schedule".
+- A show with six release days and three weeks in all, but no pattern, has a rough schedule if each
+  of the five gaps between its latest six release days is at least 5 days, and the longest is less
+  than twice the shortest. Otherwise it's "No steady schedule".
+- A rough schedule is "About every N days", where N is the average of those gaps, to the nearest
+  day. Its next date is the latest release day plus N days, and is withdrawn when that day comes.
+- Once it has been quiet for three times N days, it's "About every N days, on a break", with no
+  date. It never has seasons or a return date.
 - Only one set of weekdays is tried: those used more than once, and at least half as often as the
   commonest.
 - In a tie, weekdays win, and then the pattern that the later release is on. After that the order is
@@ -62,6 +73,7 @@ The new version:
 - But three-weekly, four-weekly and twice-a-month patterns lose a tie to any of those. Among
   themselves, the one that the later release is on wins. After that the order is three weeks, four
   weeks, twice a month on a weekday, and on dates, by the smaller first date and then second.
+- If two tied patterns both have the latest release, the release before it doesn't decide.
 - A show that posts every two, three or four weeks may come back from a break on its weekday in any
   week, and then keeps step with its return. Any release on its weekday counts toward its six. Each
   earlier season is fitted to the weeks that most of its releases are in. In a tie, those are the
@@ -76,8 +88,8 @@ The new version:
 - Nor is that episode part of the next season, however soon the show returns on its pattern. The
   exception is one that could be the premiere, early or late: the pattern's nearest day is at most a
   week from it, and the next release is on the pattern's day after that.
-- A show has seasons if the two before the current one each had three release days, and the current
-  one hasn't run for over 365 days.
+- A show with a pattern has seasons if the two before the current one each had three release days,
+  and the current one hasn't run for over 365 days.
 - If those two seasons were within a week of the same length, and so were their breaks, the current
   season is expected to end at the same length and the cycle to repeat. Only such a show gets a
   return date, and only if this season's length matched too. The date is withdrawn when it comes.
