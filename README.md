@@ -19,7 +19,7 @@ and a folder beside it, main.foreign, that has to stay with it.
     Book Club       Monthly       2026-10-07  Monthly on the first Sunday                   2026-10-04
     Brand New       Weekly        2026-09-17  Too few releases                              -
     Cold Cases      Weekly        2026-07-01  Weekly on Wednesdays, between seasons         2026-11-04
-    Every Ten Days  Weekly        2026-09-23  No steady schedule                            -
+    Every Ten Days  Weekly        2026-09-23  About every 10 days                           2026-09-23
     Kitchen Table   Twice a week  2026-09-19  Tuesdays and Fridays                          2026-09-18
     Long Walks      Fortnightly   2026-09-24  Every other Thursday                          2026-09-24
     Morning Brief   Daily         2026-09-16  Every weekday                                 2026-09-16
@@ -40,25 +40,25 @@ and a folder beside it, main.foreign, that has to stay with it.
     Book Club          46          0         44         39          2    41      3.8      0.0
     Brand New          19         17          0         14          0    14      0.0      0.0
     Cold Cases         63         19         42         56          2    58     30.3      4.3
-    Every Ten Days    145        143          0          0          0     0        -        -
+    Every Ten Days    145        143          0        140          0   140      0.0      0.0
     Kitchen Table     399         42        355        362         31   393      1.1      0.2
-    Long Walks        102         83         17         91          5    96      0.6      0.3
+    Long Walks        102         83         17         92          5    97      0.6      0.3
     Morning Brief    1003        639        362        953         36   989      0.5      0.1
     Moving Day        208        192         14        193          7   200      0.1      0.1
     Pay Day            47         22         23         42          0    42      0.6      0.0
     Signed Off        103         95          6         95          3    98      0.1      0.0
-    Summer Tides      173        137         34        158          9   167      3.0      1.2
+    Summer Tides      173        137         34        159          9   168      3.0      1.2
     Whenever          114          3        109          0          0     0        -        -
     Wild Places        66         50         14         58          3    61      1.4      0.7
     Works Council      95          5         88         89          1    90      2.0      0.0
     Your Money         94          2         90         86          3    89      1.6      0.0
-    All shows        2680       1449       1199       2236        102  2338      1.7      0.3
+    All shows        2680       1449       1199       2378        102  2480      1.6      0.3
 
     Asked: release days that had a later one to predict. Right: named the very day.
     Both: times that both versions named a day. Off: the average miss on those, in days.
 
 These feeds were made to exercise the patterns, so they don't say how real ones would score. The old
-version wins on Every Ten Days, which suits no pattern, and on Brand New, where it speaks up sooner.
+version wins on Brand New and Every Ten Days, where it speaks up sooner.
 
 Your own feeds go in a UTF-8 CSV file, or on standard input, with a row for each episode in any
 order. The `type` column is optional, and any other than these four is ignored. A column's name may

@@ -75,7 +75,7 @@ test "the samples give the two reports in README.md" with scenarios {
     Book Club       Monthly       2026-10-07  Monthly on the first Sunday                   2026-10-04
     Brand New       Weekly        2026-09-17  Too few releases                              -
     Cold Cases      Weekly        2026-07-01  Weekly on Wednesdays, between seasons         2026-11-04
-    Every Ten Days  Weekly        2026-09-23  No steady schedule                            -
+    Every Ten Days  Weekly        2026-09-23  About every 10 days                           2026-09-23
     Kitchen Table   Twice a week  2026-09-19  Tuesdays and Fridays                          2026-09-18
     Long Walks      Fortnightly   2026-09-24  Every other Thursday                          2026-09-24
     Morning Brief   Daily         2026-09-16  Every weekday                                 2026-09-16
@@ -95,19 +95,19 @@ test "the samples give the two reports in README.md" with scenarios {
     Book Club          46          0         44         39          2    41      3.8      0.0
     Brand New          19         17          0         14          0    14      0.0      0.0
     Cold Cases         63         19         42         56          2    58     30.3      4.3
-    Every Ten Days    145        143          0          0          0     0        -        -
+    Every Ten Days    145        143          0        140          0   140      0.0      0.0
     Kitchen Table     399         42        355        362         31   393      1.1      0.2
-    Long Walks        102         83         17         91          5    96      0.6      0.3
+    Long Walks        102         83         17         92          5    97      0.6      0.3
     Morning Brief    1003        639        362        953         36   989      0.5      0.1
     Moving Day        208        192         14        193          7   200      0.1      0.1
     Pay Day            47         22         23         42          0    42      0.6      0.0
     Signed Off        103         95          6         95          3    98      0.1      0.0
-    Summer Tides      173        137         34        158          9   167      3.0      1.2
+    Summer Tides      173        137         34        159          9   168      3.0      1.2
     Whenever          114          3        109          0          0     0        -        -
     Wild Places        66         50         14         58          3    61      1.4      0.7
     Works Council      95          5         88         89          1    90      2.0      0.0
     Your Money         94          2         90         86          3    89      1.6      0.0
-    All shows        2680       1449       1199       2236        102  2338      1.7      0.3
+    All shows        2680       1449       1199       2378        102  2480      1.6      0.3
 
     Asked: release days that had a later one to predict. Right: named the very day.
     Both: times that both versions named a day. Off: the average miss on those, in days.
@@ -385,7 +385,7 @@ test "six releases three or four weeks apart are a pattern, and five weeks apart
     Show         Old label  Old next    New label                    New next
     Book Club    Monthly    2026-07-08  Monthly on the first Sunday  2026-07-05
     Five So Far  Monthly    2026-06-23  Too few releases             -
-    Five Weeks   Monthly    2026-07-07  No steady schedule           -
+    Five Weeks   Monthly    2026-07-07  About every 35 days          2026-07-07
     Four Weeks   Monthly    2026-07-03  Every 4 weeks on Fridays     2026-07-03
     Six So Far   Monthly    2026-06-23  Every 3 weeks on Tuesdays    2026-06-23
 

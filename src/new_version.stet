@@ -4,11 +4,17 @@ import ./comebacks { Comeback }
 import ./fitting
 import ./history { History }
 import ./patterns { Pattern, WeeksApart }
+import ./rhythms { RoughSchedule }
 import ./seasons
 
 const longest_quiet_days = 365
 
-pub type Forecast = too_little_evidence | inactive | irregular | scheduled(Schedule)
+pub type Forecast =
+  | too_little_evidence
+  | inactive
+  | irregular
+  | rough(RoughSchedule)
+  | scheduled(Schedule)
 
 pub data Schedule { pattern: Pattern, has_seasons: Bool, is_on_break: Bool, next_day: Day? }
 
@@ -78,7 +84,10 @@ pub fn forecast(history: History) -> Forecast uses nothing {
 
   if not fitting.is_enough_evidence(history.days) { return :too_little_evidence }
   if history.today - history.days[history.days.size - 1] > longest_quiet_days { return :inactive }
-  pattern = comebacks.kept_or_fitted(history.days) else return :irregular
+  pattern = comebacks.kept_or_fitted(history.days) else {
+    rough = rhythms.rough_schedule(history.days, history.today) else return :irregular
+    return :rough(rough)
+  }
 
   outlook = seasons.outlook(history.days, pattern, history.today)
   :scheduled(Schedule {
@@ -152,7 +161,11 @@ pub proof fn label_says_what_was_found(found: Forecast, label: Text) {
 }
 
 pub fn Forecast.next_day(self) -> Day? {
-  if self is :scheduled(schedule) { schedule.next_day } else { none }
+  match self {
+    :too_little_evidence | :inactive | :irregular => none
+    :rough(rough) => rough.next_day
+    :scheduled(schedule) => schedule.next_day
+  }
 }
 
 pub fn Forecast.label(self) -> Text {
@@ -160,6 +173,7 @@ pub fn Forecast.label(self) -> Text {
     :too_little_evidence => "Too few releases"
     :inactive => "Inactive"
     :irregular => "No steady schedule"
+    :rough(rough) => rough.label()
     :scheduled(schedule) => schedule.label()
   }
 }

@@ -70,6 +70,21 @@ test "a late episode doesn't move the next one" {
   expect summary(days, "2026-03-18") == "Weekly on Mondays: 2026-03-23"
 }
 
+test "a rough date is withdrawn when it comes, and three gaps of quiet are a break" {
+  days = series("2026-04-16", 6, gap: 10)
+  expect summary(days, "2026-06-04") == "Too few releases"
+  expect summary(days, each("2026-06-05", "2026-06-14")) == "About every 10 days: 2026-06-15"
+  expect summary(days, each("2026-06-15", "2026-06-16", "2026-07-04")) == "About every 10 days"
+  expect summary(days, each("2026-07-05", "2027-06-05")) == "About every 10 days, on a break"
+  expect summary(days, "2027-06-06") == "Inactive"
+}
+
+test "a slow rough schedule ends after a silent year, before its break or even its date" {
+  days = series("2020-01-01", 6, gap: 400)
+  expect summary(days, "2026-06-23") == "About every 400 days: 2026-07-28"
+  expect summary(days, "2026-06-24") == "Inactive"
+}
+
 test "fifty episodes on two days aren't evidence" {
   days = series("2026-01-05", 25, gap: 0) + series("2026-02-02", 25, gap: 0)
   expect summary(days, "2026-02-03") == "Too few releases"
@@ -92,9 +107,12 @@ test "the calendar's ends" {
   expect summary(series("9999-11-22", 6), "9999-12-31") == "Weekly on Mondays"
   expect summary(series("0000-01-03", 6) + [calendar.last_day], "9999-12-31")
     == "Weekly on Mondays, on a break"
+  expect summary(series("9999-11-01", 6, gap: 10), "9999-12-22")
+    == "About every 10 days: 9999-12-31"
+  expect summary(series("9999-11-02", 6, gap: 10), "9999-12-22") == "About every 10 days"
 }
 
-test "shows that release at random are seldom promised a schedule" {
+test "shows that release at random are seldom given a pattern" {
   var rng = random.new(1), promised = 0
   longest_gap = each(6, 14, 28, 60)
   for _ in 0..500 {

@@ -17,7 +17,7 @@ test "the new version gives each sample the label that it was made for" {
     ("Book Club", "Monthly on the first Sunday"),
     ("Brand New", "Too few releases"),
     ("Cold Cases", "Weekly on Wednesdays, between seasons"),
-    ("Every Ten Days", "No steady schedule"),
+    ("Every Ten Days", "About every 10 days"),
     ("Kitchen Table", "Tuesdays and Fridays"),
     ("Long Walks", "Every other Thursday"),
     ("Morning Brief", "Every weekday"),
