@@ -82,6 +82,40 @@ pub fn forecast(history: History) -> Forecast uses nothing {
     schedule.next_day is none
   }
 
+  // A rough schedule never takes the place of a pattern, and every other even show gets one.
+  claim if result is not :too_little_evidence | :inactive {
+    match comebacks.kept_or_fitted(history.days) {
+      some(pattern) => result is :scheduled(schedule) and schedule.pattern == pattern
+      none if rhythms.has_even_gaps(history.days) => result is :rough(_)
+      none => result is :irregular
+    }
+  }
+
+  // It's the average of five gaps, to the nearest day.
+  claim if result is :rough(rough) {
+    span = history.days[history.days.size - 1] - history.days[history.days.size - 6]
+    -2 <= span - 5 * rough.days_apart <= 2
+  }
+
+  // It never says that a show is quicker or slower than it has been in any of those gaps.
+  claim if result is :rough(rough) {
+    days = history.days
+    (any i in days.size - 5..days.size { days[i] - days[i - 1] <= rough.days_apart })
+      and (any i in days.size - 5..days.size { days[i] - days[i - 1] >= rough.days_apart })
+  }
+
+  // Its date is one gap after the latest release, and three gaps of quiet are a break.
+  claim if result is :rough(rough) {
+    latest = history.days[history.days.size - 1]
+    due = latest + rough.days_apart
+    rough.is_on_break == (history.today - latest >= 3 * rough.days_apart)
+      and (rough.next_day is not none) == (history.today < due <= calendar.last_day)
+      and if rough.next_day is some(day) { day == due }
+  }
+
+  // Whatever kind of schedule a show has, its date is still to come.
+  claim if result.next_day() is some(day) { day > history.today }
+
   if not fitting.is_enough_evidence(history.days) { return :too_little_evidence }
   if history.today - history.days[history.days.size - 1] > longest_quiet_days { return :inactive }
   pattern = comebacks.kept_or_fitted(history.days) else {
@@ -130,8 +164,12 @@ pub proof fn weekly_after_a_break(history: History, comeback: Comeback) {
 pub proof fn date_suits_the_label(history: History, found: Forecast, label: Text, day: Day) {
   require forecast(history) == found and found.label() == label and found.next_day() == day
 
-  claim any ending in ["", ", in season", ", between seasons"] {
-    label.strip_suffix(ending) is some(start) and patterns.allows(start, calendar.date(day))
+  claim if found is :rough(_) {
+    label == "About every {day - history.days[history.days.size - 1]} days"
+  } else {
+    any ending in ["", ", in season", ", between seasons"] {
+      label.strip_suffix(ending) is some(start) and patterns.allows(start, calendar.date(day))
+    }
   }
 
   claim not label.ends_with(", on a break")
@@ -153,11 +191,16 @@ pub proof fn label_says_what_was_found(found: Forecast, label: Text) {
   claim (label == "Too few releases") == (found is :too_little_evidence)
   claim (label == "Inactive") == (found is :inactive)
   claim label.ends_with(", on a break")
-    == (found is :scheduled(schedule) and schedule.is_on_break and not schedule.has_seasons)
+    == ((found is :scheduled(schedule) and schedule.is_on_break and not schedule.has_seasons)
+      or (found is :rough(rough) and rough.is_on_break))
   claim label.ends_with(", between seasons")
     == (found is :scheduled(schedule) and schedule.is_on_break and schedule.has_seasons)
+  claim if found is :rough(rough) {
+    label.trim_suffix(", on a break") == "About every {rough.days_apart} days"
+  }
 
   if found is :scheduled(schedule) { patterns.label_says_nothing_else(schedule.pattern) }
+  prove if found is :rough(_) { label.ends_with(" days") or label.ends_with(", on a break") }
 }
 
 pub fn Forecast.next_day(self) -> Day? {

@@ -23,6 +23,13 @@ pub fn rough_schedule(days: [Day], today: Day) -> RoughSchedule? {
 
 // Returns the average gap between the latest six release days, if those gaps are alike.
 fn usual_gap(days: [Day]) -> Int? {
+  claim (result is not none) == has_even_gaps(days)
+
+  // No other number of days is as near the average.
+  claim if result is some(gap) {
+    -2 <= days[days.size - 1] - days[days.size - 6] - 5 * gap <= 2
+  }
+
   if days.size < release_days { return none }
 
   run = days.last_items(release_days)
@@ -32,6 +39,13 @@ fn usual_gap(days: [Day]) -> Int? {
 
   // An average of five is never halfway between two days.
   (gaps.sum() + gaps.size / 2) / gaps.size
+}
+
+// Each of the latest five gaps is at least five days, and less than twice any other.
+pub spec fn has_even_gaps(days: [Day]) -> Bool {
+  days.size >= 6 and every i in days.size - 5..days.size {
+    every j in days.size - 5..days.size { 5 <= days[i] - days[i - 1] < 2 * (days[j] - days[j - 1]) }
+  }
 }
 
 pub fn RoughSchedule.label(self) -> Text {
