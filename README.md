@@ -3,8 +3,8 @@
 A podcast directory labels each show by the average gap between its latest releases, so a weekly
 show that took the summer off is called monthly. `next-episode` keeps the directory's Python trailer
 filter, and replaces the labeling with patterns that are fitted within seasons: weekdays, every two,
-three or four weeks, and once or twice a month. It shows both versions' labels, and scores their
-predictions against later episodes.
+three or four weeks, and once or twice a month. A show with a rhythm but no fixed day gets a rough
+schedule. It shows both versions' labels, and scores their predictions against later episodes.
 
 ## Running it
 Build it with `stet build`, which needs Python 3.11 or later and a C compiler. That writes tmp/main,
@@ -82,6 +82,19 @@ with extras in each, took 2 seconds, and 900 took 36.
 The old version is directory/release_schedule.py, and the new one starts in src/new_version.stet.
 NOTES.md has the thresholds that each uses.
 
+## Rough schedules
+A show with no pattern is "About every N days" if the five gaps between its latest six release days
+are each at least 5 days, and the longest is less than twice the shortest. N is their average, to
+the nearest day. With N at 10:
+
+| Quiet for | Label | Next date |
+|-|-|-|
+| 0 to 9 days | About every 10 days | Its latest release day plus 10 |
+| 10 to 29 days | About every 10 days | None, since that day has come |
+| 30 to 365 days | About every 10 days, on a break | None |
+
+It never has seasons or a return date. `score` counts a rough date as right only on the very day.
+
 ## Two limits
 - A young twice-a-month show reads as fortnightly until its first longer gap, and a fortnightly one
   that slips a week can read as twice a month. The first and third Tuesdays of January to March 2026
@@ -139,17 +152,23 @@ The proofs start from each show's episodes as they were read, and are about runs
   step with them, or has a twice-a-month pattern that all six are on. Which of those is only tested.
 - **Coming back.** A show that meets the conditions above has the weekly pattern for its weekday,
   as long as it hasn't been quiet for over 365 days.
+- **Rough schedules.** A show has one exactly when it has enough releases, isn't "Inactive", has no
+  pattern, and has five such gaps. N is their average to the nearest day, and is never less than the
+  shortest or more than the longest. It's on a break exactly when it has been quiet for three times
+  N days or more. Its date is its latest release day plus N, and it has one exactly when that day is
+  still to come and is in the calendar.
 - **Breaks.** A show with a pattern is on a break once it has been quiet for that pattern's shortest
   break. One without seasons isn't on a break until that long after its latest release on the
   pattern, and is never promised a return. How long each pattern's break is, is only tested.
-- **Promised dates.** A date from the new version is after the day it's asked on, and falls on the
-  pattern that it found. Outside a break there's always one, unless the calendar ends, and it's the
-  pattern's first. A show that posts every two, three or four weeks may return from a break on its
-  weekday in any week.
-- **Labels.** A new label's words cover the date that goes with it: its weekday, or its place in the
-  month. It ends "on a break" or "between seasons" exactly when the show is on a break, and one that
-  ends "on a break" has no date. The table that `labels` lays out has each version's label beside
-  its own date. The old version's are the ones that Python gave, if it gave any.
+- **Promised dates.** A date from the new version is after the day it's asked on. For a show with a
+  pattern, it falls on that pattern, and outside a break there's always one, unless the calendar
+  ends, and it's the pattern's first. A show that posts every two, three or four weeks may return
+  from a break on its weekday in any week.
+- **Labels.** A new label's words cover the date that goes with it: its weekday, its place in the
+  month, or its number of days after the latest release. It ends "on a break" or "between seasons"
+  exactly when the show is on a break, and one that ends "on a break" has no date. The table that
+  `labels` lays out has each version's label beside its own date. The old version's are the ones
+  that Python gave, if it gave any.
 - **Scoring.** Each release day but the last is asked about once, bonus days included, and its
   answer is the next release day of either kind. Each version is scored on the date that it gave for
   that day, which for the old one is Python's, if it's in the years 0 to 9999. A version is counted
@@ -157,9 +176,10 @@ The proofs start from each show's episodes as they were read, and are about runs
   added up over the same questions.
 
 ## What's only tested
-- That any other show is fitted with the right pattern, or any at all, from releases that are enough
-  evidence by themselves. Also that five steady releases don't set a pace, and that a show keeps its
-  pattern only under the conditions above. These are compared with plain models on made-up shows.
+- That a show with no steady pace or comeback is fitted with the right pattern, or any at all, from
+  releases that are enough evidence by themselves. Also that five steady releases don't set a pace,
+  and that a show keeps its pattern only under the conditions above. These are compared with plain
+  models on made-up shows.
 - Which pattern wins a tie.
 - That twelve or more release days, exactly twice a month or every two, three or four weeks, get
   that pattern's label and next date. Every such pattern is tried with 12 to 25 release days, from
@@ -167,7 +187,7 @@ The proofs start from each show's episodes as they were read, and are about runs
 - Which spellings of a type make a bonus, and that a title never does.
 - Which shows have seasons, when each starts and ends, and which of the pattern's days a return
   is on.
-- That a label names no more days than its pattern has, how many weeks apart it says they are, and
+- That a pattern's label names no more days than it has, how many weeks apart it says they are, and
   whether it says "in season".
 - Reading CSV and options, giving each episode its row's date, grouping rows into shows, and today's
   date when there's no `--on`.
