@@ -125,50 +125,57 @@ weekly show, in both `labels` and `score`. Every other show is fitted from its l
 one that turns monthly loses the label.
 
 ## What's proved
-The proofs start from each show's episodes as they were read, and are about runs that finish.
-- **No peeking.** The history that a prediction is made from has no day after the date it's made
-  for, and none after `--on`. The new version reads nothing else. In `score`, Python's labeling is
-  given exactly the release days up to the one it's asked on. In both commands, its filter is only
-  asked about episodes up to `--on`.
-- **Release days.** A day is in a history only if the filter passed an episode of that day, and an
-  episode up to the date is left out only if the filter called it a trailer. Each day is there once,
-  however many episodes it had. So later episodes, repeated ones and their order can't change a
-  history, as long as the filter always gives the same answer for the same title and type.
-- **Bonuses.** The new version's history has just those of the days that had an episode which was
-  neither a trailer nor a bonus. So, with that same filter, adding or removing a bonus can't change
-  its label or date, in `labels` or in `score`. From "Evidence" to "Labels", a release day is one of
-  those regular days.
+The proofs start from each show's episodes as they were read, and are about runs that finish. A
+show's history is its list of release days up to the date that a prediction is made for.
+
+What each version is told:
+- **No peeking.** A history has no day after that date, and none after `--on`. The new version reads
+  nothing else. In `score`, Python's labeling is given exactly the release days up to the one it's
+  asked on. In both commands, its filter is only asked about episodes up to `--on`.
+- **Release days.** A history has just the days with an episode that the filter didn't call a
+  trailer. Each day is there once, however many episodes it had. So later episodes, repeated ones
+  and their order can't change a history, as long as the filter always gives the same answer for the
+  same title and type.
+- **Bonuses.** The new version's history has just the days with an episode that was neither a
+  trailer nor a bonus. So, with that same filter, adding or removing a bonus can't change its label
+  or date on any day.
+
+What the new version works out, where a day with only bonuses isn't a release day:
+- **Evidence.** A show has too few releases exactly when it has under six release days, or their
+  gaps add up to under three weeks, with each counted as seven days at most. Any other show is
+  "Inactive" exactly when it has been quiet for over 365 days.
 - **Patterns.** Each pattern covers just the dates that it should, by the standard library's
-  calendar.
-- **Evidence.** The new version finds too few releases exactly when a show has under six release
-  days, or their gaps add up to under three weeks, with each counted as seven days at most. Any
-  other show is "Inactive" exactly when it has been quiet for over 365 days. It names a pattern only
-  if six release days fall on it (for one of every two, three or four weeks, on its weekday), and
-  one of the latest three does. Those six may be from any time in its history. A pattern is fitted
-  only if the latest 24, 12 or 6 release days have three weeks by that same count.
+  calendar. A show gets one only if six of its release days, however old, fall on it, and one of the
+  latest three does. For a pattern of every two, three or four weeks, the six need only be on its
+  weekday. A pattern is fitted only if the latest 24, 12 or 6 release days have three weeks of
+  evidence.
 - **A change of pace.** A show whose latest six release days are each exactly a week after the one
   before is weekly on that day, whatever came earlier, unless it's "Inactive". At three or four
   weeks each, it has that pace, in step with them. At two weeks each, it's either fortnightly, in
   step with them, or has a twice-a-month pattern that all six are on. Which of those is only tested.
-- **Coming back.** A show that meets the conditions above has the weekly pattern for its weekday,
-  as long as it hasn't been quiet for over 365 days.
-- **Rough schedules.** A show has one exactly when it has enough releases, isn't "Inactive", has no
-  pattern, and has five such gaps. N is their average to the nearest day, and is never less than the
+- **Coming back.** A show that meets the conditions in "Coming back from a break" is still weekly on
+  its weekday, unless it's "Inactive".
+- **Rough schedules.** A show with enough releases, which isn't "Inactive" and was given no pattern,
+  has a rough schedule exactly when its latest five gaps are each at least 5 days, and the longest
+  is less than twice the shortest. N is their average to the nearest day, and is never less than the
   shortest or more than the longest. It's on a break exactly when it has been quiet for three times
-  N days or more. Its date is its latest release day plus N, and it has one exactly when that day is
-  still to come and is in the calendar.
+  N days or more. Its date is its latest release day plus N, until that day comes.
 - **Breaks.** A show with a pattern is on a break once it has been quiet for that pattern's shortest
   break. One without seasons isn't on a break until that long after its latest release on the
-  pattern, and is never promised a return. How long each pattern's break is, is only tested.
-- **Promised dates.** A date from the new version is after the day it's asked on. For a show with a
-  pattern, it falls on that pattern, and outside a break there's always one, unless the calendar
-  ends, and it's the pattern's first. A show that posts every two, three or four weeks may return
-  from a break on its weekday in any week.
-- **Labels.** A new label's words cover the date that goes with it: its weekday, its place in the
-  month, or its number of days after the latest release. It ends "on a break" or "between seasons"
-  exactly when the show is on a break, and one that ends "on a break" has no date. The table that
-  `labels` lays out has each version's label beside its own date. The old version's are the ones
-  that Python gave, if it gave any.
+  pattern, and is never promised a return. The length of each pattern's break is only tested.
+- **Next dates.** Outside a break, a show with a pattern is due on the pattern's next day. A return
+  from a break is on the pattern too, but a show that posts every two, three or four weeks may
+  return on its weekday in any week.
+
+No date is given past the year 9999. That the reports get every date that was worked out is only
+tested.
+
+What's reported:
+- **Promised dates.** A date from the new version is after the day it's asked on, and suits the
+  label's words: its weekday, its place in the month, or its N days after the latest release.
+- **Labels.** A new label ends "on a break" or "between seasons" exactly when the show is on a
+  break, and one that ends "on a break" has no date. In `labels`, each version's label is beside its
+  own date. The old version's are the ones that Python gave, if it gave any.
 - **Scoring.** Each release day but the last is asked about once, bonus days included, and its
   answer is the next release day of either kind. Each version is scored on the date that it gave for
   that day, which for the old one is Python's, if it's in the years 0 to 9999. A version is counted
@@ -189,6 +196,7 @@ The proofs start from each show's episodes as they were read, and are about runs
   is on.
 - That a pattern's label names no more days than it has, how many weeks apart it says they are, and
   whether it says "in season".
+- That a show with neither a pattern nor a rough schedule is labeled "No steady schedule".
 - Reading CSV and options, giving each episode its row's date, grouping rows into shows, and today's
   date when there's no `--on`.
 - Which shows get a row in either table, which scores go in which row and column, their averages,
