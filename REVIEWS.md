@@ -73,3 +73,58 @@ a scratch copy, each of these slips passed `stet prove`:
 - `Forecast.label` called a show with no schedule "About every 7 days".
 
 The tests fail on those copies. README.md now lists both jobs as only tested.
+
+## 2027-01-07, a second look, at 28e26c2
+One new bug, in return dates. The code hasn't changed, so the two above are still open.
+
+### What was tried
+All of it was on the built program.
+- Fitting, ties, comebacks and seasons against a model, on 30,000 made-up shows with breaks, skips,
+  early and late episodes, and extras. Every exact set of weekdays, on each day of a week.
+- Shows that take the same months off each year, from 2023 to 2030: every monthly pattern, and some
+  twice-a-month and weekly ones. The monthly ones' finales and returns were all right.
+- CSV with lone CRs, blank lines, empty headings, UTF-16, a feed inside a title, names in other
+  scripts, and a last row cut short. Line numbers after titles of several lines. Odd options.
+- Stray Python modules in the folder and on PYTHONPATH, an empty environment, twelve runs at once,
+  each process killed in mid-run, and the feeds emptied in mid-run. None gave a wrong report.
+- A million shows of one episode took 6 seconds at most, and a million episodes on one day 3.
+  `score` took 15 for a 100-year daily show, and 27 for a million episodes of ten-day shows.
+
+### Bugs
+1. **A season that ran up to four weeks too long still gets a return date.**
+
+       echo show,published,title > feeds.csv
+       for y in 2024 2025 2026; do printf "Tides,$y-%s-15,Ep\n" 03 04 05 06; done >> feeds.csv
+       echo Tides,2026-07-14,Ep >> feeds.csv
+       tmp/main labels feeds.csv --on 2026-07-20
+
+   The earlier seasons ran for 92 days. This one has gone on into July, with that episode a day
+   early, and has run for 121. NOTES.md gives a return date "only if this season's length matched
+   too", where lengths match within a week. So it should be "Monthly on the 15th, in season" and
+   2026-08-15, as it is with the episode on July 15 or 16. The program printed "Monthly on the 15th,
+   between seasons" and 2027-03-15. It still gives that date on 2026-11-01, when none is due.
+
+   Shows that post every two, three or four weeks do the same, with a season that's from 8 to 13, 20
+   or 27 days too long.
+
+### For the owner to decide
+The written rules allow these, or leave them open.
+1. **A twice-a-month show that never varies can be promised back two weeks late.** One on the first
+   and third Sundays of September to June, since 2023, has always returned on the first. In summer
+   2026 it's promised September 20, not September 6. Of 560 such breaks, 100 got a date 14 days
+   late. In 56, the show was also still "in season" after its finale.
+2. **An early episode is promised again.** Eight Mondays from 2026-01-05 and then Sunday, March 1
+   are promised March 2. A show on the 15th that posts on the 14th is promised the next day too.
+3. **A show that follows three terms a year is promised a summer return.** Eight Mondays each from
+   2025-09-29, 2025-12-29 and 2026-03-30 are promised 2026-06-29, even after three earlier years
+   with no summer term.
+4. **`score` marks the new version wrong for every bonus that comes next.** A year of exact Mondays,
+   with a bonus each Thursday, scores 46 right and 47 wrong, though each date that it gave was the
+   next regular episode's. Its average miss is 2.0 days, against the old version's 1.0.
+5. **A mistyped or cut-off type counts as no type, with no warning.** Five Mondays and a sixth with
+   the title "Ep" and the type `trai` are "Weekly on Mondays".
+6. **Names that look the same can be two shows.** "Café" with U+00E9, and with `e` and U+0301, get a
+   row each. In `score`, a show named "All shows" looks like the total.
+7. **Killing Python itself can end in a panic.** In 9 of 20 tries, the program printed a stack trace
+   and exited with 101. The other 11 recovered. README.md gives 101 only for the process that starts
+   Python, and 3 for a module that fails.
