@@ -680,6 +680,24 @@ test "only the old version names an overdue show's date, and a bonus doesn't mov
     """)
 }
 
+test "six release days make a show monthly, whatever it was, and five don't" with scenarios {
+  fifteenths = slots(:monthly_on_date(15), day("2026-01-01"), 6)
+  first_mondays = days_of_2026("02-02 03-02 04-06 05-04 06-01")
+  shows = [
+    ("Daily", series("2025-12-01", 31, gap: 1) + fifteenths),
+    ("Mondays", series("2025-07-07", 27) + first_mondays),
+    ("OnlyFive", series("2025-08-04", 26) + first_mondays),
+  ]
+
+  expect_report("labels --on 2026-06-15", shows, """
+    Show      Old label  Old next    New label                    New next
+    Daily     Monthly    2026-07-15  Monthly on the 15th          2026-07-15
+    Mondays   Monthly    2026-06-30  Monthly on the first Monday  2026-07-06
+    OnlyFive  Monthly    2026-06-26  Weekly on Mondays            2026-06-22
+
+    """)
+}
+
 test "a show's name can't control the terminal" with scenarios {
   with_tool(() => {
     printed =
