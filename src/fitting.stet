@@ -85,6 +85,14 @@ pub spec fn ends_twice_monthly(days: [Day], pattern: Pattern) -> Bool {
   pattern.is_twice_monthly() and days.last_items(6).all(day => pattern.has_slot(day))
 }
 
+// Returns whether the latest six release days are six in a row of a monthly pattern.
+pub spec fn ends_monthly(days: [Day], pattern: Pattern) -> Bool {
+  is_monthly(pattern)
+    and days.size >= 6
+    and pattern.has_slot(days[days.size - 6])
+    and every i in days.size - 5..days.size { pattern.slot_after(days[i - 1]) == days[i] }
+}
+
 pub spec fn follows_pace(found: Pattern?, days: [Day]) -> Bool {
   if ends_at_pace(days, 7) {
     found == Pattern.weekly([calendar.weekday(days[days.size - 1])])

@@ -49,6 +49,13 @@ pub fn forecast(history: History) -> Forecast uses nothing {
     }
   }
 
+  // Six in a row of a monthly pattern make it monthly, on days that suit all six.
+  claim every monthly: Pattern {
+    if fitting.ends_monthly(history.days, monthly) and result is not :inactive {
+      result is :scheduled(schedule) and fitting.ends_monthly(history.days, schedule.pattern)
+    }
+  }
+
   // A listener is never sent to a day that has gone, or to one that the label rules out.
   claim if result is :scheduled(schedule) and schedule.next_day is some(day) {
     day > history.today

@@ -151,6 +151,20 @@ test "twelve exact releases are enough for twice a month, or every two, three or
   }
 }
 
+test "six in a row of a monthly pattern get its label and date, whatever came earlier" (
+  earlier: Pattern,
+  start: u16,
+  count: Count,
+) {
+  before = slots(earlier, start, count)
+  for monthly in every_pattern() {
+    if monthly is not :monthly_on_date(_) | :monthly_on_weekday(_, _) { continue }
+    run = slots(monthly, before[count - 1], 7)
+    found = forecast(History(before + run, run[5]))
+    expect found.label() == monthly.label() and found.next_day() == run[6]
+  }
+}
+
 // Generated numbers seldom make a pattern, so histories are built from runs of these gaps.
 table Gap      | days: Int {
   same_day     | 0
