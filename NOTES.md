@@ -25,6 +25,8 @@
     or is "Too few releases" or "Inactive", keeps that label and its date.
 11. The N in "About every N days" is never less than the shortest of the five gaps between the
     show's latest six release days, or more than the longest.
+12. A show whose latest six release days are six in a row of a monthly pattern has a monthly label
+    that suits all six, unless it's "Inactive".
 
 ## Other rules
 Both versions:
@@ -55,6 +57,8 @@ The new version:
   on that day, whatever came earlier. At two, three or four weeks each, it has that pace, in step
   with them. The exception is six that are two weeks apart, and are all on a twice-a-month pattern
   that fitting gives. That show has the twice-a-month pattern.
+- If they're six in a row of one monthly pattern, the show has that pattern, whatever came earlier.
+  No two can both qualify, since the fourth and last of a weekday differ within any six months.
 - Otherwise, unless a show keeps its pattern by rule 4, it fits the latest 24 release days, or
   failing that 12, or 6. They have to be enough evidence by themselves. Three quarters of them have
   to be on the pattern, and three quarters of the pattern's days have to have a release. One gap

@@ -30,7 +30,7 @@ pub fn find_pattern(days: [Day]) -> Pattern? {
   }
 
   // A show that changes pace keeps hitting its old pattern, so a long window would hide the change.
-  pace = steady_pace(days) else return fit_windows(days)
+  pace = steady_pace(days) else return monthly_pace(days) else fit_windows(days)
 
   // A twice-a-month show can go for months with every gap a fortnight.
   if pace is :every_few_weeks(2, latest) {
@@ -75,6 +75,24 @@ fn steady_pace(days: [Day]) -> Pattern? {
     14 | 21 | 28 => Pattern.every_few_weeks(gap / 7, latest)
     else => none
   }
+}
+
+// Returns the monthly pattern that the latest six release days are six in a row of. There can't be
+// two: any six months include one with five Mondays, say, whose fourth isn't its last.
+fn monthly_pace(days: [Day]) -> Pattern? {
+  if days.size < min_release_days { return none }
+
+  run = days.last_items(min_release_days)
+  monthly_patterns_on(run[0]).first_where(pattern => are_in_a_row(run, pattern))
+}
+
+// Returns whether each day but the first is the pattern's next after the one before.
+fn are_in_a_row(days: [Day], pattern: Pattern) -> Bool {
+  for i in 1..days.size {
+    if pattern.slot_after(days[i - 1]) != days[i] { return false }
+  }
+
+  true
 }
 
 pub spec fn ends_at_pace(days: [Day], gap: Int) -> Bool {

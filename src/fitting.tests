@@ -1,6 +1,6 @@
 import random
 import ./calendar { day, series }
-import ./patterns { every_pattern, on_dates, planned_between, slots }
+import ./patterns { every_monthly_pattern, every_pattern, on_dates, planned_between, slots }
 
 fn label(days: [Day]) -> Text { find_pattern(days.sorted())?.label() else "none" }
 
@@ -152,6 +152,19 @@ test "a new pace holds only while the latest six releases are exact" {
   expect label(days + [day("2026-04-28")]) == "Every other Tuesday"
 }
 
+// These 28 years have a year of each length starting on each weekday.
+test "six in a row of one monthly pattern are never six in a row of another" {
+  var runs = Set<List<Day>>()
+  for pattern in every_monthly_pattern() {
+    days = slots(pattern, day(monday), 28 * 12 + 5)
+    for end in 6..=days.size {
+      run = days[end - 6..end]
+      expect not runs.has(run) and find_pattern(run) == pattern
+      runs.add(run)
+    }
+  }
+}
+
 const first_and_third_tuesday = Pattern.twice_monthly_on_weekday(:first_and_third, :tuesday)
 
 test "a young twice-a-month show is fortnightly until its first longer gap" {
@@ -294,6 +307,11 @@ fn model_best(days: [Day]) -> Pattern? {
   if gaps == [7, 7, 7, 7, 7] { return :weekly(model_weekdays(days.last_items(6))) }
   if gaps == [21, 21, 21, 21, 21] { return as_listed(:every_few_weeks(3, latest)) }
   if gaps == [28, 28, 28, 28, 28] { return as_listed(:every_few_weeks(4, latest)) }
+
+  run = days.last_items(6)
+  for pattern in every_monthly_pattern() {
+    if run.size == 6 and planned_between(pattern, run[0], latest) == run { return pattern }
+  }
 
   fitted = model_fitted(days)
   if gaps != [14, 14, 14, 14, 14] { return fitted }

@@ -1,6 +1,6 @@
 import random
 import ./calendar { day, series }
-import ./patterns { every_pattern, slots }
+import ./patterns { every_monthly_pattern, every_pattern, slots }
 
 fn summary(days: [Day], today: Str) -> Text {
   found = forecast(History(days, day(today)))
@@ -157,8 +157,7 @@ test "six in a row of a monthly pattern get its label and date, whatever came ea
   count: Count,
 ) {
   before = slots(earlier, start, count)
-  for monthly in every_pattern() {
-    if monthly is not :monthly_on_date(_) | :monthly_on_weekday(_, _) { continue }
+  for monthly in every_monthly_pattern() {
     run = slots(monthly, before[count - 1], 7)
     found = forecast(History(before + run, run[5]))
     expect found.label() == monthly.label() and found.next_day() == run[6]

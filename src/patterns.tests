@@ -77,6 +77,10 @@ pub fn every_pattern() -> List<Pattern> {
   all
 }
 
+pub fn every_monthly_pattern() -> List<Pattern> {
+  every_pattern().filter(pattern => pattern is :monthly_on_date(_) | :monthly_on_weekday(_, _))
+}
+
 test "every pattern's slots are the days that a publisher would pick" {
   // 1900 had no leap day, and day 0 was in 1970.
   start = day(each("1899-12-31", "1969-10-31", "2023-12-31"))
