@@ -698,6 +698,25 @@ test "six release days make a show monthly, whatever it was, and five don't" wit
     """)
 }
 
+test "a twice-a-month show that never varies is promised its real return" with scenarios {
+  sundays = Pattern.twice_monthly_on_weekday(:first_and_third, :sunday)
+  fridays = Pattern.twice_monthly_on_weekday(:first_and_third, :friday)
+  years = [2023, 2024, 2025]
+  shows = [
+    ("Sundays", years.flat_map(year => slots(sundays, day("{year}-08-31"), 20))),
+    ("Fridays", years.flat_map(year => slots(fridays, day("{year}-10-31"), 16))),
+    ("Dates", years.flat_map(year => two_dates(1, 15, "{year}-09", 20))),
+  ]
+
+  expect_report("labels --on 2026-06-28", shows, """
+    Show     Old label    Old next    New label                                                     New next
+    Dates    Fortnightly  2026-06-30  Twice a month on the 1st and 15th, between seasons            2026-09-01
+    Fridays  Fortnightly  2026-07-04  Twice a month on the first and third Friday, between seasons  2026-11-06
+    Sundays  Fortnightly  2026-07-06  Twice a month on the first and third Sunday, between seasons  2026-09-06
+
+    """)
+}
+
 test "a show's name can't control the terminal" with scenarios {
   with_tool(() => {
     printed =
