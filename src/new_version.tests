@@ -164,6 +164,35 @@ test "six in a row of a monthly pattern get its label and date, whatever came ea
   }
 }
 
+// Weekdays fall on the same dates again after 28 years, and leap days after four.
+test "a show that takes the same months off each year is promised back from its third finale on" {
+  pattern = each(every_monthly_pattern() + every_pattern().filter(one => one.is_twice_monthly()))
+  years = 2 + if pattern is :monthly_on_date(_) | :twice_monthly_on_dates(_) { 4 } else { 28 }
+  per_month = if pattern.is_twice_monthly() { 2 } else { 1 }
+  planned = slots(pattern, day("2022-12-31"), (years + 1) * 12 * per_month)
+  for first_month in 0..12 {
+    for months_off in 2..=6 {
+      var days = List<Day>()
+      for year in 0..years {
+        ahead = planned[(12 * year + first_month) * per_month..]
+        days.extend(ahead[..(12 - months_off) * per_month])
+        if year >= 2 {
+          expect_finale_and_return(days, pattern, back: ahead[12 * per_month])
+        }
+      }
+    }
+  }
+}
+
+fn expect_finale_and_return(days: [Day], pattern: Pattern, back: Day) {
+  finale = days[days.size - 1]
+  expect not seasons.outlook(days[..days.size - 1], pattern, finale - 1).is_on_break
+  for today in [finale, Day(back - 1)] {
+    found = forecast(History(days, today))
+    expect found.label() == "{pattern.label()}, between seasons" and found.next_day() == back
+  }
+}
+
 // Generated numbers seldom make a pattern, so histories are built from runs of these gaps.
 table Gap      | days: Int {
   same_day     | 0
