@@ -27,6 +27,9 @@
     show's latest six release days, or more than the longest.
 12. A show whose latest six release days are six in a row of a monthly pattern has a monthly label
     that suits all six, unless it's "Inactive".
+13. A twice-a-month show that keeps exactly to its pattern, and takes the same run of two to six
+    months off each year, is promised its real return from the finale of its third whole season
+    onward.
 
 ## Other rules
 Both versions:
@@ -97,6 +100,10 @@ The new version:
 - If those two seasons were within a week of the same length, and so were their breaks, the current
   season is expected to end at the same length and the cycle to repeat. Only such a show gets a
   return date, and only if this season's length matched too. The date is withdrawn when it comes.
+- A twice-a-month show's finale is expected as many of the pattern's days after its premiere as last
+  season's was, and its return as many after this premiere as this was after the last. A premiere or
+  finale off the pattern counts as the pattern's nearest day, or the later of two. Whether lengths
+  and breaks match is judged in calendar days.
 - A show with enough releases that has been quiet for over 365 days is "Inactive".
 
 Feeds and reports:

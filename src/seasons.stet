@@ -100,8 +100,7 @@ pub fn outlook(days: [Day], pattern: Pattern, today: Day) -> Outlook {
       or (has_gone_quiet and are_alike(current.length(), previous.length())))
   if not ended_as_usual { return Outlook { ..without_seasons, has_seasons: true } }
 
-  cycle = current.first - previous.first
-  premiere = pattern.in_any_season().slot_near(current.first + cycle)
+  premiere = a_season_later(current.first, previous, current, pattern.in_any_season())
   back_on = if premiere is some(day) and day > today { premiere } else { none }
   Outlook { has_seasons: true, is_on_break: true, back_on }
 }
@@ -140,7 +139,27 @@ fn span(season: Season, pattern: Pattern) -> Span {
 
 // Returns whether the current season has run as long as the previous one, and not a slot longer.
 fn is_at_finale(current: Span, previous: Span, pattern: Pattern) -> Bool {
-  pattern.slot_near(current.first + previous.length()) is some(finale)
+  a_season_later(previous.last, previous, current, pattern) is some(finale)
     and pattern.slot_after(finale) is some(following)
     and finale <= current.last < following
+}
+
+// Returns the slot that's as far after the current premiere as `day` was after the previous one.
+fn a_season_later(day: Day, previous: Span, current: Span, pattern: Pattern) -> Day? {
+  claim if result is some(slot) { pattern.has_slot(slot) }
+
+  if not pattern.is_twice_monthly() {
+    return pattern.slot_near(current.first + (day - previous.first))
+  }
+
+  // These slots are so close that the calendar's drift can leave the wrong one nearest, so they're
+  // counted.
+  premiere = try pattern.slot_near(previous.first)
+  end = try pattern.slot_near(day)
+  var slot = try pattern.slot_near(current.first)
+  for passed in premiere + 1..end + 1 {
+    if pattern.has_slot(passed) { slot = try pattern.slot_after(slot) }
+  }
+
+  slot
 }

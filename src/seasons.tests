@@ -206,6 +206,39 @@ test "a three- or four-weekly premiere may be late, in any week" {
   expect span([8, 7 * weeks], pattern).first == 7 * weeks
 }
 
+test "a twice-a-month premiere or finale counts as the nearest day, or the later of two" {
+  // Seasons run from March 1 to June 15. A week toward the other date is as near to that one.
+  pattern = patterns.on_dates(1, 15)
+  (planned, posted, finale, back) = each(
+    ("2025-03-01", "2025-02-26", "2026-06-15", "2027-03-01"),
+    ("2025-03-01", "2025-03-07", "2026-06-15", "2027-03-01"),
+    ("2025-03-01", "2025-03-08", "2026-06-01", "2027-02-15"),
+    ("2026-03-01", "2026-03-07", "2026-06-15", "2027-03-01"),
+    ("2026-03-01", "2026-03-08", "2026-07-01", "2027-04-01"),
+    ("2025-06-15", "2025-06-08", "2026-06-15", "2027-03-01"),
+    ("2025-06-15", "2025-06-21", "2026-06-15", "2027-03-01"),
+  )
+
+  // The release on March 10 keeps a late premiere from being a lone extra.
+  days = [2024, 2025, 2026].flat_map(year => {
+    last = day(if year == 2026 { "{finale}" } else { "{year}-06-15" })
+    planned_between(pattern, day("{year}-03-01"), last) + [day("{year}-03-10")]
+  })
+
+  moved = (days.filter(release => release != day(planned)) + [day(posted)]).sorted()
+  expect outlook(moved, pattern, day(finale)) == Outlook { ..resting, back_on: day(back) }
+}
+
+test "twice-a-month seasons are alike by their calendar days, and not by their count" {
+  // The first two seasons each stand for eight of the pattern's days, but differ by 7 or 8 days.
+  pattern = patterns.on_dates(1, 15)
+  late = each(3, 4)
+  var days = [2024, 2025, 2026].flat_map(year => slots(pattern, day("{year}-02-28"), 8))
+  days[0] -= 4
+  days[7] += late
+  expect outlook(days, pattern, day("2026-06-15")).is_on_break == (late == 3)
+}
+
 // Returns the days off the pattern on which a show is already on a break, and which are too far
 // from the pattern's day before its return to be that day's episode.
 fn days_for_an_extra(pattern: Pattern, finale: Day, premiere: Day) -> List<Day> {
