@@ -717,6 +717,27 @@ test "a twice-a-month show that never varies is promised its real return" with s
     """)
 }
 
+test "a season that overran by more than a week goes on, with no return date" with scenarios {
+  monthly = [2024, 2025, 2026].flat_map(year => slots(:monthly_on_date(15), day("{year}-03-01"), 4))
+  premieres = ["2025-04-01", "2025-09-30", "2026-03-31"]
+  fortnightly = premieres.flat_map(first => series(first, 7, gap: 14))
+  shows = [
+    ("Overrun", monthly + days_of_2026("07-14")),
+    ("Usual", monthly),
+    ("SevenOver", fortnightly + days_of_2026("06-30")),
+    ("EightOver", fortnightly + days_of_2026("07-01")),
+  ]
+
+  expect_report("labels --on 2026-07-20", shows, """
+    Show       Old label    Old next    New label                             New next
+    EightOver  Fortnightly  2026-07-14  Every other Tuesday, in season        2026-07-21
+    Overrun    Occasional   2026-10-01  Monthly on the 15th, in season        2026-08-15
+    SevenOver  Fortnightly  2026-07-13  Every other Tuesday, between seasons  2026-09-29
+    Usual      Occasional   2026-09-02  Monthly on the 15th, between seasons  2027-03-15
+
+    """)
+}
+
 test "a show's name can't control the terminal" with scenarios {
   with_tool(() => {
     printed =
