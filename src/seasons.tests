@@ -1,6 +1,6 @@
 import random
 import ./calendar { Weekday, day, series }
-import ./patterns { planned_between, slots }
+import ./patterns { every_pattern, planned_between, slots }
 
 expect split([], :weekly([:thursday])) == []
 
@@ -137,6 +137,50 @@ test "a late finale ends a season, and an early one doesn't" {
   change = each(-6..8)
   today = day("2026-02-23") + change
   expect outlook(three_seasons(7) + [today], mondays, today).is_on_break == (0 <= change < 7)
+}
+
+test "with any pattern, a return needs a season of the usual length, or one that ends on its day" {
+  pattern = each(every_pattern())
+
+  // The earlier finales may be late, so that the expected one isn't always of the usual length.
+  for late in [0, 3, 10] {
+    earlier = spring_season(pattern, 2024, late)
+    previous = spring_season(pattern, 2025, late)
+    (earlier_finale, previous_finale) = (earlier[earlier.size - 1], previous[previous.size - 1])
+    planned = slots(pattern, day("2026-03-01"), 30)
+    usual_length = previous_finale - previous[0]
+    is_regular = (earlier_finale - earlier[0] - usual_length).abs() <= 7
+      and ((previous[0] - earlier_finale) - (planned[0] - previous_finale)).abs() <= 7
+    due = if pattern.is_twice_monthly() {
+      nearest(slots(pattern, previous[0] - 1, 30), previous_finale)
+    } else {
+      nearest(planned, planned[0] + usual_length)
+    }
+
+    for latest in planned[1]..=planned[due + 2] {
+      days = earlier + previous + planned.filter(slot => slot < latest) + [latest]
+      is_alike = (latest - planned[0] - usual_length).abs() <= 7
+      gets_return = is_regular and (is_alike or latest == planned[due])
+      is_over = gets_return and planned[due] <= latest < planned[due + 1]
+
+      soon = outlook(days, pattern, latest + pattern.shortest_break() - 1)
+      expect soon.has_seasons and soon.is_on_break == is_over
+      expect (soon.back_on is not none) == is_over
+
+      later = outlook(days, pattern, latest + pattern.shortest_break())
+      expect later.is_on_break and (later.back_on is not none) == gets_return
+    }
+  }
+}
+
+fn spring_season(pattern: Pattern, year: Int, late: Int) -> Season {
+  planned = slots(pattern, day("{year}-03-01"), 5)
+  if late == 0 { planned } else { planned + [Day(planned[4] + late)] }
+}
+
+// Returns the position of the nearest day, or of the later of two.
+fn nearest(days: [Day], target: Int) -> Int {
+  days.find_min_by(slot => ((slot - target).abs(), -slot)) else panic("no days")
 }
 
 test "only the latest seasons set the cycle" {
