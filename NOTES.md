@@ -99,7 +99,11 @@ The new version:
   and the current one hasn't run for over 365 days.
 - If those two seasons were within a week of the same length, and so were their breaks, the current
   season is expected to end at the same length and the cycle to repeat. Only such a show gets a
-  return date, and only if this season's length matched too. The date is withdrawn when it comes.
+  return date, and only if this season has ended as usual. The date is withdrawn when it comes.
+- It has ended as usual if its latest release is on the very day of its expected finale. So has one
+  whose length is within seven days of the last one's, if that release is after the expected finale
+  and before the pattern's next day, or once it has been quiet for a break. Any other is in season
+  until it has been quiet for a break, and then between seasons with no date.
 - A twice-a-month show's finale is expected as many of the pattern's days after its premiere as last
   season's was, and its return as many after this premiere as this was after the last. A premiere or
   finale off the pattern counts as the pattern's nearest day, or the later of two. Whether lengths

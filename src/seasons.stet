@@ -137,11 +137,13 @@ fn span(season: Season, pattern: Pattern) -> Span {
   Span { first: season[start], last: season[season.size - 1], releases: season.size - start }
 }
 
-// Returns whether the current season has run as long as the previous one, and not a slot longer.
+// Returns whether the latest release is the expected finale. A late one has to come before the next
+// slot, and leave the season about as long as the previous one.
 fn is_at_finale(current: Span, previous: Span, pattern: Pattern) -> Bool {
-  a_season_later(previous.last, previous, current, pattern) is some(finale)
-    and pattern.slot_after(finale) is some(following)
-    and finale <= current.last < following
+  finale = a_season_later(previous.last, previous, current, pattern) else return false
+  following = pattern.slot_after(finale) else return false
+  current.last == finale
+    or (finale < current.last < following and are_alike(current.length(), previous.length()))
 }
 
 // Returns the slot that's as far after the current premiere as `day` was after the previous one.
