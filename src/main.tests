@@ -738,6 +738,27 @@ test "a season that overran by more than a week goes on, with no return date" wi
     """)
 }
 
+test "an invisible space doesn't split a show or hide a column" with scenarios {
+  input = [
+    "show,published,title,type\u{a0}\n",
+    rows("Tides", series("2026-01-05", 4), "full"),
+    "\u{3000}Tides,2026-02-02\u{a0},Ep,full\n",
+    "Tides\u{a0},2026-02-09,Ep,full\n",
+    rows("Waves", days_of_2026("01-05"), "trailer"),
+    rows("Waves", series("2026-01-12", 5), "full"),
+  ].join("")
+  expected = """
+    Show   Old label  Old next    New label          New next
+    Tides  Weekly     2026-02-16  Weekly on Mondays  2026-02-16
+    Waves  Weekly     2026-02-16  Too few releases   -
+
+    """
+
+  with_tool(() => {
+    expect run_command("labels --on 2026-02-09", input: input) == CommandResult { stdout: expected }
+  })
+}
+
 test "a show's name can't control the terminal" with scenarios {
   with_tool(() => {
     printed =
