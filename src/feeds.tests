@@ -131,6 +131,7 @@ table Padding | text: Str {
   nothing     | ""
   space       | " "
   tab         | "\t"
+  no_break    | "\u{a0}"
 }
 
 data Spelling { before: Padding, capitals: u16, after: Padding }
@@ -172,4 +173,43 @@ test "a header that names a column twice is refused" (spelling: Spelling) {
   expect parse(
     "show,published,title,type,{repeated}\nTides,2026-01-05,One,full,trailer\n"
   ) fails csv.ParseError { line: 1, kind: :duplicate_column }
+}
+
+// These are all the characters that Unicode calls White_Space.
+const white_space = "\t\n\u{b}\u{c}\r \u{85}\u{a0}\u{1680}\u{2000}\u{2001}\u{2002}\u{2003}\u{2004}"
+  + "\u{2005}\u{2006}\u{2007}\u{2008}\u{2009}\u{200a}\u{2028}\u{2029}\u{202f}\u{205f}\u{3000}"
+
+const small_feed: List<List<Text>> = [
+  ["show", "published", "title", "type"],
+  ["High Tides", "2026-01-05", "One", "trailer"],
+  ["High Tides", "2026-01-12T06:00:00Z", "Two", ""],
+]
+
+fn parse_cells(rows: [List<Text>]) -> List<Show> {
+  var writer = csv.Writer.for_programs(',')
+  for row in rows { writer.write_row(row) }
+  parse(writer.take_text())
+}
+
+test "no white space around a heading or a cell changes what's read" {
+  space = each(white_space.char_list())
+  for row, cells in small_feed {
+    for column, cell in cells {
+      for padded in ["{space}{cell}", "{cell}{space}", " {space} {cell} {space} "] {
+        var feed = copy small_feed
+        feed[row][column] = padded
+        expect parse_cells(feed) == parse_cells(small_feed)
+      }
+    }
+  }
+}
+
+test "a name that's only white space is no name, and a space inside one is kept" {
+  space = each(white_space.char_list())
+  expect parse("{header}\"{space}\",2026-01-05,One\n") fails BadRow {
+    line: 2,
+    problem: "the show has no name",
+  }
+
+  expect parse("{header}\"A{space}B\",2026-01-05,One\n")[0].name == "A{space}B"
 }
