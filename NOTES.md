@@ -111,7 +111,8 @@ The new version:
 - A show with enough releases that has been quiet for over 365 days is "Inactive".
 
 Feeds and reports:
-- Shows are told apart by their exact names, without spaces around them, and listed in byte order.
-  One that has posted nothing by the date isn't listed.
+- Shows are told apart by their exact names, without white space around them, and listed in byte
+  order. One that has posted nothing by the date isn't listed.
+- A name that's only white space is refused as having no name.
 - One malformed row stops the run, and its line is named.
 - No date after 9999-12-31 is predicted.

@@ -30,18 +30,23 @@ pub fn parse(bytes: [u8]) -> List<Show> {
 
   var shows = Map<Text, Show>()
   while reader.next() {
-    row = reader.decode<Row>(csv.RecordOptions { allow_missing: ["type"], trim_cells: true })
-    if row.show.is_empty() {
+    row = reader.decode<Row>(csv.RecordOptions { allow_missing: ["type"] })
+    name = unicode.trim(row.show)
+    if name.is_empty() {
       fail BadRow { line: reader.line, problem: "the show has no name" }
     }
 
-    day = published_day(row.published) else fail BadRow {
+    day = published_day(unicode.trim(row.published)) else fail BadRow {
       line: reader.line,
       problem: "expected a date such as 2026-09-07 or 2026-09-07T06:00:00-04:00",
     }
 
-    edit show = shows.get_or_insert_by(row.show, () => Show { name: row.show, episodes: [] })
-    show.episodes.push(Episode { day, title: row.title, episode_type: row.episode_type })
+    edit show = shows.get_or_insert_by(name, () => Show { name, episodes: [] })
+    show.episodes.push(Episode {
+      day,
+      title: unicode.trim(row.title),
+      episode_type: unicode.trim(row.episode_type),
+    })
   }
 
   shows.values().sorted_by(show => show.name[..])
@@ -57,7 +62,7 @@ fn as_text(bytes: [u8]) -> Str {
 
 // A column that isn't used keeps its heading, so that two such as "id" and "ID" don't clash.
 fn column_name(heading: Str) -> Text {
-  name = heading.trim().lower_ascii()
+  name = unicode.trim(heading).lower_ascii()
   if csv.column_names<Row>().has(name) { name } else { heading }
 }
 
