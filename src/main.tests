@@ -759,6 +759,23 @@ test "an invisible space doesn't split a show or hide a column" with scenarios {
   })
 }
 
+fn expect_weekly_tides(input: Str) {
+  expected = """
+    Show   Old label  Old next    New label          New next
+    Tides  Weekly     2026-02-16  Weekly on Mondays  2026-02-16
+
+    """
+
+  with_tool(() => {
+    expect run_command("labels --on 2026-02-09", input: input) == CommandResult { stdout: expected }
+  })
+}
+
+test "two unused columns may have the same name" with scenarios {
+  feed = series("2026-01-05", 6).map(release => "Tides,News,{calendar.date(release)},Ep,Science\n")
+  expect_weekly_tides("show,category,published,title,category\n{feed.join("")}")
+}
+
 test "a show's name can't control the terminal" with scenarios {
   with_tool(() => {
     printed =
