@@ -213,3 +213,27 @@ test "a name that's only white space is no name, and a space inside one is kept"
 
   expect parse("{header}\"A{space}B\",2026-01-05,One\n")[0].name == "A{space}B"
 }
+
+table Unused | heading: Str {
+  category   | "category"
+  padded     | " category"
+  unnamed    | ""
+  blank      | "\u{a0}"
+  near_miss  | "episode_type"
+  two_lines  | "show\nnotes"
+}
+
+test "unused columns change nothing, wherever they are and however often they're repeated" (
+  added: List<(Unused, u8, Text)>,
+) {
+  used = each(3, 4)
+  plain = small_feed.map(row => copy row[..used])
+  var feed = copy plain
+  for (unused, place, cell) in added {
+    for index, edit row in feed {
+      row.insert(Int(place) % (row.size + 1), if index == 0 { "{unused.heading}" } else { cell })
+    }
+  }
+
+  expect parse_cells(feed) == parse_cells(plain)
+}
