@@ -30,6 +30,8 @@
 13. A twice-a-month show that keeps exactly to its pattern, and takes the same run of two to six
     months off each year, is promised its real return from the finale of its third whole season
     onward.
+14. Adding unused columns, or white space around a heading, name, date or type, never changes either
+    report.
 
 ## Other rules
 Both versions:
@@ -114,5 +116,6 @@ Feeds and reports:
 - Shows are told apart by their exact names, without white space around them, and listed in byte
   order. One that has posted nothing by the date isn't listed.
 - A name that's only white space is refused as having no name.
+- A header that repeats one of the four used columns is refused.
 - One malformed row stops the run, and its line is named.
 - No date after 9999-12-31 is predicted.

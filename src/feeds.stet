@@ -9,8 +9,10 @@ import ./old_version { OldVersion }
 pub data Episode { day: Day, title: Text, episode_type: Text = "" }
 pub data Show { name: Text, episodes: List<Episode> }
 
-data Row { show: Text, published: Text, title: Text, episode_type: Text = "" }
-Row is csv.Csv { episode_type as "type" }
+const column_names: List<Text> = ["show", "published", "title", "type"]
+
+// The positions of the columns that are used, and how many there are in all.
+data Columns { show: Size, published: Size, title: Size, episode_type: Size?, count: Size }
 
 pub data BadRow { line: Size, problem: Text }
 
@@ -20,23 +22,18 @@ BadRow is Shown {
 
 // Returns the shows in order of name.
 pub fn parse(bytes: [u8]) -> List<Show> {
-  var reader = csv.named_reader(as_text(bytes), ',')
-  reader.rename_columns(column_name)
-  for column in ["show", "published", "title"] {
-    if not reader.names.has(column) {
-      fail BadRow { line: reader.line, problem: "no column is named {column}" }
-    }
-  }
+  // A named reader would refuse a repeated name, even that of an unused column.
+  var reader = csv.reader(as_text(bytes), ',')
+  columns = read_header(edit reader)
 
   var shows = Map<Text, Show>()
-  while reader.next() {
-    row = reader.decode<Row>(csv.RecordOptions { allow_missing: ["type"] })
-    name = unicode.trim(row.show)
+  while next_row(edit reader, columns.count) {
+    name = trimmed_cell(reader, columns.show)
     if name.is_empty() {
       fail BadRow { line: reader.line, problem: "the show has no name" }
     }
 
-    day = published_day(unicode.trim(row.published)) else fail BadRow {
+    day = published_day(trimmed_cell(reader, columns.published)) else fail BadRow {
       line: reader.line,
       problem: "expected a date such as 2026-09-07 or 2026-09-07T06:00:00-04:00",
     }
@@ -44,8 +41,12 @@ pub fn parse(bytes: [u8]) -> List<Show> {
     edit show = shows.get_or_insert_by(name, () => Show { name, episodes: [] })
     show.episodes.push(Episode {
       day,
-      title: unicode.trim(row.title),
-      episode_type: unicode.trim(row.episode_type),
+      title: trimmed_cell(reader, columns.title),
+      episode_type: if columns.episode_type is some(column) {
+        trimmed_cell(reader, column)
+      } else {
+        ""
+      },
     })
   }
 
@@ -60,11 +61,42 @@ fn as_text(bytes: [u8]) -> Str {
   fail BadRow { line, problem: "the feeds aren't UTF-8" }
 }
 
-// A column that isn't used keeps its heading, so that two such as "id" and "ID" don't clash.
-fn column_name(heading: Str) -> Text {
-  name = unicode.trim(heading).lower_ascii()
-  if csv.column_names<Row>().has(name) { name } else { heading }
+fn read_header(edit reader: csv.Reader) -> Columns {
+  headings: List<Text> = if reader.next() { reader.row } else { [] }
+  names = headings.map(heading => unicode.trim(heading).lower_ascii())
+  if column_names.any(used => names.count(name => name == used) > 1) {
+    fail csv.ParseError { line: reader.line, kind: :duplicate_column }
+  }
+
+  Columns {
+    show: required_column(names, "show", reader.line),
+    published: required_column(names, "published", reader.line),
+    title: required_column(names, "title", reader.line),
+    episode_type: names.find("type"),
+    count: names.size,
+  }
 }
+
+fn required_column(names: [Text], name: Str, line: Size) -> Size {
+  names.find(name) else fail BadRow { line, problem: "no column is named {name}" }
+}
+
+// Returns false if no rows are left.
+fn next_row(edit reader: csv.Reader, cell_count: Size) -> Bool {
+  // A row that's too long is refused before the rest of its cells can fill memory.
+  reader.max_cells = cell_count
+  has_row = reader.next() catch csv.ParseError { line, kind: :too_many_cells } {
+    fail csv.ParseError { line, kind: :wrong_cell_count }
+  }
+
+  if has_row and reader.row.size < cell_count {
+    fail csv.ParseError { line: reader.line, kind: :wrong_cell_count }
+  }
+
+  has_row
+}
+
+fn trimmed_cell(reader: csv.Reader, column: Size) -> Str { unicode.trim(reader.row[column]) }
 
 // This is the date as written and not the one in UTC, where a Monday evening may be a Tuesday.
 fn published_day(text: Str) -> Day? {
@@ -83,7 +115,7 @@ fn is_timestamp(text: Str) -> Bool {
 
 pub fn to_csv(shows: [Show]) -> Text {
   var writer = csv.Writer.for_programs(',', line_ending: :lf)
-  writer.write_header<Row>()
+  writer.write_row(column_names)
   for show in shows {
     for episode in show.episodes {
       writer.write_row([
