@@ -776,6 +776,26 @@ test "two unused columns may have the same name" with scenarios {
   expect_weekly_tides("show,category,published,title,category\n{feed.join("")}")
 }
 
+test "a timestamp needs no offset" with scenarios {
+  expect_weekly_tides("""
+    show,published,title
+    Tides,2026-01-05 10:00:00,Ep
+    Tides,2026-01-12T23:59:59,Ep
+    Tides,2026-01-19T00:00:00.250,Ep
+    Tides,2026-01-26,Ep
+    Tides,2026-02-02T23:00:00-08:00,Ep
+    Tides,2026-02-09 00:00:00,Ep
+    """)
+}
+
+test "an impossible time with no offset is refused with its line" with scenarios {
+  input = "show,published,title\nTides,2026-01-05 10:00:00,Ep\nTides,2026-01-12 25:00:00,Ep\n"
+  with_tool(() => {
+    expect run_command("labels --on 2026-02-09", input: input)
+      == refusal(1, "line 3: expected a date such as 2026-09-07 or 2026-09-07T06:00:00-04:00")
+  })
+}
+
 test "a show's name can't control the terminal" with scenarios {
   with_tool(() => {
     printed =
