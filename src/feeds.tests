@@ -47,6 +47,20 @@ test "the calendar's first and last days are read, even if UTC's day is outside 
   expect published_day("9999-12-31T25:59:59-05:00") is none
 }
 
+test "a timestamp is read without an offset exactly when it would be with some offset" {
+  date = each("2026-01-05", "2026-02-30", "2026-06-30", "2026-07-01", "0000-01-01", "9999-12-31")
+  minute = each("00:00", "05:29", "23:58", "23:59", "24:00", "10:60", "1:00", "10:0é")
+  second = each("", ":00", ":59.", ":59.1234567891", ":60", ":60.5", ":61", ":00+", ":00 ")
+  text = "{date}{each("T", "t", " ", "_")}{minute}{second}"
+  is_possible = ["+", "-"].any(sign => {
+    List
+      .filled_by(24 * 60, offset => "{sign}{(offset / 60).zero_pad(2)}:{(offset % 60).zero_pad(2)}")
+      .any(offset => published_day("{text}{offset}") is not none)
+  })
+
+  expect published_day(text) == if is_possible { day(date) } else { none }
+}
+
 test "a bad date is refused with its line" {
   published = each("Monday", "2026-02-30", "2026-1-5", "2026-01-05T25:00:00Z", "2026-01-05x")
   expect parse("{header}A,2026-01-05,One\nA,{published},Two\n") fails BadRow { line: 3, .. }
