@@ -117,5 +117,7 @@ Feeds and reports:
   order. One that has posted nothing by the date isn't listed.
 - A name that's only white space is refused as having no name.
 - A header that repeats one of the four used columns is refused.
+- A timestamp with no offset is accepted if it would be with some offset. So a 60th second is
+  accepted only where it could be a leap second, at the turn of June or December.
 - One malformed row stops the run, and its line is named.
 - No date after 9999-12-31 is predicted.

@@ -1,6 +1,6 @@
 // Reads and writes a directory's feeds as CSV, which has a row for each episode.
 import csv
-import time { Date, Timestamp }
+import time { Date, TimeOfDay, Timestamp }
 import unicode
 import ./calendar { Day }
 import ./history { Histories, History }
@@ -103,7 +103,7 @@ fn published_day(text: Str) -> Day? {
   claim if result is some(day) { text.starts_with("{calendar.date(day)}") }
 
   date = try Date.parse(text.first_bytes(10))
-  if text.size > 10 and not is_timestamp(text) { return none }
+  if text.size > 10 and not is_timestamp(text) and not is_local_timestamp(text) { return none }
   date.day_number()
 }
 
@@ -112,6 +112,18 @@ fn is_timestamp(text: Str) -> Bool {
   _ = Timestamp.parse(text) catch problem { return problem is :too_large }
   true
 }
+
+// Returns whether adding some offset would make this a timestamp. Only a leap second cares which,
+// and it has to be in UTC's last minute of a day, so just the offsets that put it there are tried.
+fn is_local_timestamp(text: Str) -> Bool {
+  hour_and_minute = text.slice(11, 16) else return false
+  written = TimeOfDay.parse(hour_and_minute) else return false
+  ahead = 60 * written.hour + written.minute + 1
+  is_timestamp("{text}-{offset_text(24 * 60 - ahead)}")
+    or is_timestamp("{text}+{offset_text(ahead)}")
+}
+
+fn offset_text(minutes: Int) -> Text { "{(minutes / 60).zero_pad(2)}:{(minutes % 60).zero_pad(2)}" }
 
 pub fn to_csv(shows: [Show]) -> Text {
   var writer = csv.Writer.for_programs(',', line_ending: :lf)
