@@ -89,7 +89,8 @@ fn monthly_pace(days: [Day]) -> Pattern? {
 // Returns whether each day but the first is the pattern's next after the one before.
 fn are_in_a_row(days: [Day], pattern: Pattern) -> Bool {
   for i in 1..days.size {
-    if pattern.slot_after(days[i - 1]) != days[i] { return false }
+    // Most days aren't slots at all, which is much quicker to find out.
+    if not pattern.has_slot(days[i]) or pattern.slot_after(days[i - 1]) != days[i] { return false }
   }
 
   true

@@ -92,6 +92,35 @@ pub fn Pattern.slot_near(self, estimate: Int) -> Day? {
   later
 }
 
+// Returns how many slots the calendar has before the one that's nearest to a day.
+pub fn Pattern.slot_number(self, day: Day) -> Int? {
+  require @is_twice_monthly()
+
+  slot = try @slot_near(day)
+  date = calendar.date(slot)
+  month = 12 * Int(date.year) + date.month - 1
+  2 * month + @slots_in_month(month).count(other => other < slot)
+}
+
+// Undoes `slot_number`, and returns none if the calendar ends first.
+pub fn Pattern.numbered_slot(self, number: Int) -> Day? {
+  require @is_twice_monthly()
+  claim if result is some(slot) { @has_slot(slot) }
+
+  @slots_in_month(number / 2).get(number % 2)
+}
+
+// Month 0 is January of the year 0.
+fn Pattern.slots_in_month(self, month: Int) -> List<Day> {
+  var slots = List<Day>()
+  for number in 1..32 {
+    date = Date.of(month / 12, month % 12 + 1, number) else break
+    if @has_slot(date.day_number()) { slots.push(date.day_number()) }
+  }
+
+  slots
+}
+
 // A gap of this many days or more ends a season.
 pub fn Pattern.shortest_break(self) -> Size {
   match self {

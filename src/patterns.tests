@@ -142,6 +142,15 @@ test "the nearest slot may be on either side" {
   expect mondays.slot_near(calendar.last_day + 1) is none
 }
 
+test "twice-a-month slots are numbered from one end of the calendar to the other" {
+  pattern = on_dates(21, 31)
+  expect pattern.slot_number(calendar.first_day) == 0
+  expect pattern.numbered_slot(3) == day("0000-02-29")
+  expect pattern.slot_number(day("9999-12-21")) == 239_998
+  expect pattern.numbered_slot(239_999) == calendar.last_day
+  expect pattern.numbered_slot(240_000) is none
+}
+
 test "labels" {
   expect Pattern.weekly([:monday]).label() == "Weekly on Mondays"
   expect Pattern.weekly([:monday, :wednesday, :friday]).label() == "Mondays, Wednesdays and Fridays"

@@ -156,12 +156,6 @@ fn a_season_later(day: Day, previous: Span, current: Span, pattern: Pattern) -> 
 
   // These slots are so close that the calendar's drift can leave the wrong one nearest, so they're
   // counted.
-  premiere = try pattern.slot_near(previous.first)
-  end = try pattern.slot_near(day)
-  var slot = try pattern.slot_near(current.first)
-  for passed in premiere + 1..end + 1 {
-    if pattern.has_slot(passed) { slot = try pattern.slot_after(slot) }
-  }
-
-  slot
+  slots_apart = (try pattern.slot_number(day)) - (try pattern.slot_number(previous.first))
+  pattern.numbered_slot((try pattern.slot_number(current.first)) + slots_apart)
 }
