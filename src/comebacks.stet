@@ -33,6 +33,9 @@ pub fn kept_or_fitted(days: [Day]) -> Pattern? {
 
   claim if result is some(pattern) { days.last_items(3).any(day => pattern.has_slot(day)) }
   claim fitting.follows_pace(result, days)
+  claim if days.is_sorted() { fitting.follows_months(result, days) }
+
+  proof fitting.monthly_run_has_no_other_pace(days)
 
   weekly = Pattern.weekly([calendar.weekday(try days.last())])
   if is_kept(days, weekly) { weekly } else { fitting.find_pattern(days) }
@@ -48,6 +51,12 @@ fn is_kept(days: [Day], weekly: Pattern) -> Bool {
 
   // A show that has slowed down has no weekly pattern to keep.
   claim if has_slowed(days) and weekly == :weekly([calendar.weekday(days[days.size - 1])]) {
+    not result
+  }
+
+  claim if days.is_sorted()
+      and fitting.ends_with_long_gaps(days)
+      and weekly.shortest_break() == 28 {
     not result
   }
 
@@ -89,6 +98,12 @@ fn end_before_break(days: [Day], weekly: Pattern) -> Size? {
     result is none
   }
 
+  claim if days.is_sorted()
+      and fitting.ends_with_long_gaps(days)
+      and weekly.shortest_break() == 28 {
+    result is none
+  }
+
   claim every comeback: Comeback {
     if days.is_sorted() and comeback.is_in(days) and weekly == :weekly([comeback.usual]) {
       result == comeback.last + 1
@@ -116,6 +131,13 @@ fn end_before_break(days: [Day], weekly: Pattern) -> Size? {
     }
   }
 
+  // A monthly show's last weekly gap is more than two extras ago.
+  prove if fitting.ends_with_long_gaps(days) { back == days.size - 1 }
+  prove if days.is_sorted() { days[second] <= days[last - 1] }
+  prove if fitting.ends_with_long_gaps(days) and back - last <= 3 {
+    days[last] - days[last - 1] >= 28
+  }
+
   shortest_break = weekly.shortest_break()
   was_steady = max(days[second] - days[first], days[last] - days[second]) < shortest_break
   took_a_break = days[back] - days[last] >= shortest_break and back - last - 1 <= max_extras
@@ -126,6 +148,7 @@ fn end_before_break(days: [Day], weekly: Pattern) -> Size? {
 fn start_of_weekly_run(days: [Day]) -> Size {
   require days.size > 0
   claim result < days.size
+  claim if fitting.ends_with_long_gaps(days) { result == days.size - 1 }
   claim every comeback: Comeback {
     if comeback.is_in(days) { result == comeback.back }
   }

@@ -1,7 +1,7 @@
 // Finds the pattern that a show's latest release days keep to, if there is one.
 import time { Date }
 import ./calendar { Day, Weekday }
-import ./patterns { DatePair, Pattern, WeekOfMonth, WeekPair, Weekdays }
+import ./patterns { DatePair, Pattern, WeekOfMonth, WeekPair, Weekdays, is_monthly }
 import ./seasons
 
 const min_release_days = 6
@@ -23,11 +23,14 @@ pub fn find_pattern(days: [Day]) -> Pattern? {
 
   claim if result is some(pattern) { days.last_items(3).any(day => pattern.has_slot(day)) }
   claim follows_pace(result, days)
+  claim follows_months(result, days)
 
   // Older releases can't make up for too little evidence among the latest.
   claim if result is not none {
     any size in [24, 12, 6] { days_of_evidence(days.last_items(size)) >= 21 }
   }
+
+  proof monthly_run_has_no_other_pace(days)
 
   // A show that changes pace keeps hitting its old pattern, so a long window would hide the change.
   pace = steady_pace(days) else return monthly_pace(days) else fit_windows(days)
@@ -47,6 +50,10 @@ pub fn find_pattern(days: [Day]) -> Pattern? {
 }
 
 fn fit_windows(days: [Day]) -> Pattern? {
+  claim if result is some(pattern) {
+    days.count(day => pattern.in_any_season().has_slot(day)) >= 6
+  }
+
   for size in windows {
     window = days.last_items(size)
     if not is_enough_evidence(window) { continue }
@@ -61,6 +68,10 @@ fn fit_windows(days: [Day]) -> Pattern? {
 
 // Returns the pattern of the latest six release days, if they're evenly one to four weeks apart.
 fn steady_pace(days: [Day]) -> Pattern? {
+  claim if result is some(pattern) {
+    days.count(day => pattern.in_any_season().has_slot(day)) >= 6
+  }
+
   if days.size < min_release_days { return none }
 
   run = days.last_items(min_release_days)
@@ -80,6 +91,16 @@ fn steady_pace(days: [Day]) -> Pattern? {
 // Returns the monthly pattern that the latest six release days are six in a row of. There can't be
 // two: any six months include one with five Mondays, say, whose fourth isn't its last.
 fn monthly_pace(days: [Day]) -> Pattern? {
+  claim follows_months(result, days)
+  claim if result is some(pattern) {
+    ends_monthly(days, pattern)
+      and days.count(day => pattern.in_any_season().has_slot(day)) >= 6
+      and pattern.has_slot(days[days.size - 1])
+      and days_of_evidence(days.last_items(6)) >= 21
+  }
+
+  proof monthly_run_has_no_other_pace(days)
+
   if days.size < min_release_days { return none }
 
   run = days.last_items(min_release_days)
@@ -88,6 +109,8 @@ fn monthly_pace(days: [Day]) -> Pattern? {
 
 // Returns whether each day but the first is the pattern's next after the one before.
 fn are_in_a_row(days: [Day], pattern: Pattern) -> Bool {
+  claim result == every i in 1..days.size { pattern.slot_after(days[i - 1]) == days[i] }
+
   for i in 1..days.size {
     // Most days aren't slots at all, which is much quicker to find out.
     if not pattern.has_slot(days[i]) or pattern.slot_after(days[i - 1]) != days[i] { return false }
@@ -110,6 +133,31 @@ pub spec fn ends_monthly(days: [Day], pattern: Pattern) -> Bool {
     and days.size >= 6
     and pattern.has_slot(days[days.size - 6])
     and every i in days.size - 5..days.size { pattern.slot_after(days[i - 1]) == days[i] }
+}
+
+pub spec fn follows_months(found: Pattern?, days: [Day]) -> Bool {
+  every monthly: Pattern {
+    if ends_monthly(days, monthly) { found is some(pattern) and ends_monthly(days, pattern) }
+  }
+}
+
+pub spec fn ends_with_long_gaps(days: [Day]) -> Bool {
+  days.size >= 6 and every i in days.size - 5..days.size { days[i] - days[i - 1] >= 28 }
+}
+
+// So a monthly run can't clash with a steady pace, or with a weekly show's comeback.
+pub proof fn monthly_run_has_no_other_pace(days: [Day]) {
+  claim every pattern: Pattern {
+    if ends_monthly(days, pattern) { ends_with_long_gaps(days) and not ends_at_pace(days, 28) }
+  } by {
+    prove every i in days.size - 5..days.size { days[i] - days[i - 1] >= 28 } by {
+      patterns.monthly_slots_are_far_apart(pattern, days[i - 1], days[i])
+    }
+
+    if ends_at_pace(days, 28) {
+      patterns.four_weekly_is_not_monthly(pattern, days[days.size - 6])
+    }
+  }
 }
 
 pub spec fn follows_pace(found: Pattern?, days: [Day]) -> Bool {
@@ -147,6 +195,16 @@ pub proof fn evidence_only_grows(days: [Day], end: Int) {
   claim days_of_evidence(days[..end]) <= days_of_evidence(days)
 
   if end < days.size { evidence_only_grows(days[..days.size - 1], end) }
+}
+
+pub proof fn monthly_run_is_enough_evidence(days: [Day]) {
+  require days.is_sorted()
+
+  claim every pattern: Pattern {
+    if ends_monthly(days, pattern) { days_of_evidence(days) >= 21 }
+  }
+
+  monthly_run_has_no_other_pace(days)
 }
 
 // Of two patterns that fit as well, the earlier in this list wins.
@@ -195,14 +253,12 @@ fn rarer_candidates(latest: [Day]) -> List<Pattern> {
   found
 }
 
-spec fn is_monthly(pattern: Pattern) -> Bool {
-  pattern is :monthly_on_date(_) | :monthly_on_weekday(_, _)
-}
-
 fn monthly_patterns_on(day: Day) -> List<Pattern> {
   claim every pattern: Pattern {
     if is_monthly(pattern) and pattern.has_slot(day) { result.has(pattern) }
   }
+
+  claim every pattern in result { is_monthly(pattern) and pattern.has_slot(day) }
 
   var found = List<Pattern>()
 

@@ -123,6 +123,8 @@ pub fn forecast(history: History) -> Forecast uses nothing {
   // Whatever kind of schedule a show has, its date is still to come.
   claim if result.next_day() is some(day) { day > history.today }
 
+  proof fitting.monthly_run_is_enough_evidence(history.days)
+
   if not fitting.is_enough_evidence(history.days) { return :too_little_evidence }
   if history.today - history.days[history.days.size - 1] > longest_quiet_days { return :inactive }
   pattern = comebacks.kept_or_fitted(history.days) else {

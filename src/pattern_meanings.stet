@@ -40,6 +40,35 @@ spec fn is_in_last(days: u8, date: Date) -> Bool {
   Date.of(date.year, date.month, date.day + days) is none
 }
 
+pub spec fn is_monthly(pattern: Pattern) -> Bool {
+  pattern is :monthly_on_date(_) | :monthly_on_weekday(_, _)
+}
+
+pub proof fn monthly_slots_are_far_apart(pattern: Pattern, slot: Day, later: Day) {
+  require is_monthly(pattern) and pattern.has_slot(slot) and pattern.has_slot(later)
+  require slot < later
+
+  claim later - slot >= 28
+
+  if later - slot < 28 { calendar.date_within_four_weeks(slot, later) }
+}
+
+// Days that are four weeks apart slip back through the month, by over a week in four steps.
+pub proof fn four_weekly_is_not_monthly(pattern: Pattern, first: Day) {
+  require is_monthly(pattern) and first + 112 <= calendar.last_day
+
+  claim not (pattern.has_slot(first)
+    and pattern.has_slot(first + 28)
+    and pattern.has_slot(first + 56)
+    and pattern.has_slot(first + 84)
+    and pattern.has_slot(first + 112))
+
+  calendar.date_within_four_weeks(first, first + 28)
+  calendar.date_within_four_weeks(first + 28, first + 56)
+  calendar.date_within_four_weeks(first + 56, first + 84)
+  calendar.date_within_four_weeks(first + 84, first + 112)
+}
+
 // A listener who knows only the label would expect an episode on any day that the pattern may name.
 pub proof fn label_allows_each_slot(pattern: Pattern, day: Day) {
   require pattern.in_any_season().has_slot(day)
