@@ -1,10 +1,9 @@
 # Notes
 
 ## Open questions
-1. What should a show with a rough schedule be promised once it's overdue? The ticket gives it its
-   latest release day plus N days, as the old version does, but from that day on, rule 5 forbids
-   that date. Today the rule wins: until its break, the show keeps "About every N days" and has no
-   date. It could instead be given the next multiple of N days that's still to come.
+1. Should white space outside a cell's quotes be ignored too, as in `"Tides" ,2026-01-05,One`? Rule
+   14 is taken to mean white space within the cell. That row is malformed CSV, so today it stops the
+   run, and its line is named.
 
 ## Rules that must always hold
 1. A prediction never uses an episode released after the date it was made for.
@@ -73,6 +72,7 @@ The new version:
   than twice the shortest. Otherwise it's "No steady schedule".
 - A rough schedule is "About every N days", where N is the average of those gaps, to the nearest
   day. Its next date is the latest release day plus N days, and is withdrawn when that day comes.
+  An overdue show keeps its label.
 - Once it has been quiet for three times N days, it's "About every N days, on a break", with no
   date. It never has seasons or a return date.
 - Only one set of weekdays is tried: those used more than once, and at least half as often as the

@@ -61,19 +61,23 @@ These feeds were made to exercise the patterns, so they don't say how real ones 
 version wins on Brand New and Every Ten Days, where it speaks up sooner.
 
 Your own feeds go in a UTF-8 CSV file, or on standard input, with a row for each episode in any
-order. The `type` column is optional, and any other than these four is ignored. A column's name may
-have capitals, or spaces around it. Without `--on`, the date is today's in UTC.
+order. The `type` column is optional, and any other than these four is ignored, whatever its name. A
+column's name may have capitals, and any Unicode white space around a heading or a cell's text is
+ignored. A timestamp counts as the date written, with or without an offset. Without `--on`, the date
+is today's in UTC.
 
     show,published,title,type
     Tides,2026-05-14,Coming soon,trailer
     Tides,2026-05-25T06:00:00-04:00,The first wave,full
+    Tides,2026-06-01 10:00:00,The second wave,full
 
 The directory's trailer filter can misjudge a title. It misses "Trailer - Season 2", and drops
-"Reacting to the Dune trailer". A type of `full`, `bonus` or `trailer` overrules it.
+"Reacting to the Dune trailer", which can make or cost a schedule. A type of `full`, `bonus` or
+`trailer` overrules it. A mistyped one counts as no type, with no warning.
 
 The exit code is 1 for malformed feeds, 2 for a wrong option or a file that can't be read, and 3 if
 the Python module fails or output is lost. It's 2 as well if main.foreign is missing, and 101 if the
-process that starts Python is killed.
+process that starts Python is killed. Killing Python itself can also exit with 101.
 
 For a million episodes in 5,000 shows, `labels` took 3 seconds and `score` 36, in about 200 MB.
 `score` is slower for a show whose label has to be traced back through many breaks: 200 in a row,
@@ -95,19 +99,29 @@ the nearest day. With N at 10:
 
 It never has seasons or a return date. `score` counts a rough date as right only on the very day.
 
-## Two limits
+## Limits
 - A young twice-a-month show reads as fortnightly until its first longer gap, and a fortnightly one
   that slips a week can read as twice a month. The first and third Tuesdays of January to March 2026
   are all two weeks apart, so a show that began then is "Every other Tuesday" until April 7.
 - A new pace holds only while the latest six releases are exact, and then the show is fitted as any
   other. So a fortnightly show that has been weekly for seven weeks, and skips one, is "Every other
   Tuesday" again.
+- One skipped episode, or a break, can cost a show its rough schedule for five releases.
+- One episode brings back a schedule of any age. Six Mondays in 2016 and one in 2026 are "Weekly on
+  Mondays".
+- An early episode is promised again. A show on the 15th that posts on the 14th is due the next day.
+- Only the latest three seasons set a return date, so a show with three terms a year can be promised
+  a fourth in summer.
+- A show with a season every two years turns "Inactive" in between, and loses its return date.
+- Names that look the same can be two shows, as "Café" is with its accent encoded in two ways. In
+  `score`, a show named "All shows" looks like the total.
 
 ## Bonus episodes
 The new version goes by regular episodes alone. Its label and date are what they'd be without the
 rows whose type is `bonus`, whatever its capitals or the spaces around it. A day with both kinds is
 one regular release day, and a show with only bonuses has "Too few releases". The old version counts
-bonuses, and so does `score`: a bonus day is asked about, and can be the right answer.
+bonuses, and so does `score`: a bonus day is asked about, and can be the right answer. So the new
+version is marked wrong whenever a bonus comes before the regular episode that it named.
 
 Only the type makes a bonus, never the title. An unmarked extra can't be told from an early or late
 episode. Soon after a finale, it puts the show back in season, and can cost it its return dates.
@@ -121,8 +135,8 @@ A weekly show keeps its label over a break if all of these hold. Monday stands f
 
 From that return, its pattern is "Weekly on Mondays" for as long as each further release day comes
 exactly a week after the one before. Breaks, seasons, "Inactive" and the next date follow as for any
-weekly show, in both `labels` and `score`. Every other show is fitted from its latest releases, so
-one that turns monthly loses the label.
+weekly show, in both `labels` and `score`. Every other show is fitted from its latest releases, and
+one that turns monthly is called monthly by its sixth in a row.
 
 ## What's proved
 The proofs start from each show's episodes as they were read, and are about runs that finish. A
@@ -153,6 +167,8 @@ What the new version works out, where a day with only bonuses isn't a release da
   before is weekly on that day, whatever came earlier, unless it's "Inactive". At three or four
   weeks each, it has that pace, in step with them. At two weeks each, it's either fortnightly, in
   step with them, or has a twice-a-month pattern that all six are on. Which of those is only tested.
+- **Slowing to monthly.** A show whose latest six release days are six in a row of a monthly pattern
+  has a monthly pattern that they're six in a row of, whatever came earlier, unless it's "Inactive".
 - **Coming back.** A show that meets the conditions in "Coming back from a break" is still weekly on
   its weekday, unless it's "Inactive".
 - **Rough schedules.** A show with enough releases, which isn't "Inactive" and was given no pattern,
@@ -187,18 +203,21 @@ What's reported:
   releases that are enough evidence by themselves. Also that five steady releases don't set a pace,
   and that a show keeps its pattern only under the conditions above. These are compared with plain
   models on made-up shows.
-- Which pattern wins a tie.
+- Which pattern wins a tie, and that six release days are never six in a row of two monthly ones.
 - That twelve or more release days, exactly twice a month or every two, three or four weeks, get
   that pattern's label and next date. Every such pattern is tried with 12 to 25 release days, from
   each of its days in three years.
 - Which spellings of a type make a bonus, and that a title never does.
 - Which shows have seasons, when each starts and ends, and which of the pattern's days a return
-  is on.
-- That a pattern's label names no more days than it has, how many weeks apart it says they are, and
-  whether it says "in season".
+  is on. Every pattern is tried with a season that stops on each day around its expected finale.
+- That an exact monthly or twice-a-month show with the same two to six months off each year is
+  promised its real return, from its third finale on. Every such show is tried in every kind of
+  year.
+- That a pattern's label names no more days than it has, whether it says they're monthly or so many
+  weeks apart, and whether it says "in season".
 - That a show with neither a pattern nor a rough schedule is labeled "No steady schedule".
 - Reading CSV and options, giving each episode its row's date, grouping rows into shows, and today's
-  date when there's no `--on`.
+  date when there's no `--on`. That includes ignoring unused columns and white space.
 - Which shows get a row in either table, which scores go in which row and column, their averages,
   the headings, and laying out and printing the tables.
 
