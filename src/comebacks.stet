@@ -54,6 +54,7 @@ fn is_kept(days: [Day], weekly: Pattern) -> Bool {
     not result
   }
 
+  // Nor has one whose latest five gaps would each be a weekly show's break.
   claim if days.is_sorted()
       and fitting.ends_with_long_gaps(days)
       and weekly.shortest_break() == 28 {
