@@ -1,10 +1,5 @@
 # Notes
 
-## Open questions
-1. Should white space outside a cell's quotes be ignored too, as in `"Tides" ,2026-01-05,One`? Rule
-   14 is taken to mean white space within the cell. That row is malformed CSV, so today it stops the
-   run, and its line is named.
-
 ## Rules that must always hold
 1. A prediction never uses an episode released after the date it was made for.
 2. Several episodes posted on one day count as one release day.
@@ -29,8 +24,9 @@
 13. A twice-a-month show that keeps exactly to its pattern, and takes the same run of two to six
     months off each year, is promised its real return from the finale of its third whole season
     onward.
-14. Adding unused columns, or white space around a heading, name, date or type, never changes either
-    report.
+14. Adding unused columns, or white space around a heading, name, date or type within its cell,
+    never changes either report. White space outside a cell's quotes, as in
+    `"Tides" ,2026-01-05,One`, is malformed CSV, and is refused with its line.
 
 ## Other rules
 Both versions:
