@@ -14,3 +14,8 @@ test "weekdays agree with the standard library's" (number: Day) {
 pub fn series(first: Str, count: Size, gap: Int = 7) -> List<Day> {
   List.filled_by(count, index => day(first) + index * gap)
 }
+
+// Reads dates such as "01-05 02-16".
+pub fn days_in(year: Int, dates: Str) -> List<Day> {
+  dates.words().map(month_and_day => day("{year}-{month_and_day}"))
+}

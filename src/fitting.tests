@@ -1,5 +1,5 @@
 import random
-import ./calendar { day, series }
+import ./calendar { day, days_in, series }
 import ./patterns { every_monthly_pattern, every_pattern, on_dates, planned_between, slots }
 
 fn label(days: [Day]) -> Text { find_pattern(days.sorted())?.label() else "none" }
@@ -105,8 +105,6 @@ test "a steady gap that suits no pattern gets no label" {
   expect label(series(monday, 30, gap: each(3, 10, 20, 22, 35, 91))) == "none"
 }
 
-fn dates(text: Str) -> List<Day> { text.words().map(date => day(date)) }
-
 test "a new schedule is found in the latest twelve releases, when the latest six are too untidy" {
   fridays = series("2026-08-07", 11)
   days = series(tuesday, 30) + fridays + [fridays[9] + 2]
@@ -115,7 +113,7 @@ test "a new schedule is found in the latest twelve releases, when the latest six
 }
 
 test "there may be one extra for every three releases on the pattern" {
-  extras = dates("2026-02-10 2026-02-18 2026-02-26 2026-02-06")
+  extras = days_in(2026, "02-10 02-18 02-26 02-06")
   expect label(series(monday, 9) + extras[..3]) == "Weekly on Mondays"
   expect label(series(monday, 9) + extras) == "none"
 }
@@ -131,18 +129,16 @@ test "a gap counts for two missed days at most" {
 
 test "of two patterns with as many releases, the one that was missed less wins" {
   // The fourth Friday was missed in August and October, and the last only in May so far.
-  days = dates("""
-    2025-02-28 2025-03-28 2025-04-25 2025-05-23 2025-06-27 2025-07-25
-    2025-08-29 2025-09-26 2025-10-31 2025-11-28 2025-12-26 2026-01-23
-    """)
+  days = days_in(2025, "02-28 03-28 04-25 05-23 06-27 07-25 08-29 09-26 10-31 11-28 12-26")
+    + days_in(2026, "01-23")
   expect label(days) == "Monthly on the last Friday"
 }
 
 test "a tie goes to the pattern of the later release, and then to the fourth week" {
-  days = series(tuesday, 8, gap: 14) + dates("2026-06-16 2026-06-23")
+  days = series(tuesday, 8, gap: 14) + days_in(2026, "06-16 06-23")
   expect find_pattern(days) == :every_few_weeks(2, day("2026-06-23"))
 
-  fourth_and_last = dates("2026-02-27 2026-03-27 2026-04-24 2026-06-26 2026-08-28 2026-09-25")
+  fourth_and_last = days_in(2026, "02-27 03-27 04-24 06-26 08-28 09-25")
   expect label(fourth_and_last) == "Monthly on the fourth Friday"
 }
 
@@ -180,7 +176,7 @@ test "a fortnightly show that slips a week can pass for twice a month, until it 
 }
 
 test "only a twice-a-month show's own days count toward its six" {
-  days = dates("2026-03-03 2026-03-10 2026-03-17 2026-04-07 2026-04-21 2026-05-05")
+  days = days_in(2026, "03-03 03-10 03-17 04-07 04-21 05-05")
   expect label(days) == "none"
   expect find_pattern(days + [day("2026-05-19")]) == first_and_third_tuesday
 }
@@ -196,21 +192,15 @@ test "a fortnightly pattern wins a tie with twice a month, even if the latest re
 }
 
 test "a tie between pairs of dates goes to the later release, and then to the smaller dates" {
-  unsettled = dates("""
-    2026-01-01 2026-01-15 2026-02-01 2026-02-15 2026-03-01
-    2026-03-16 2026-04-01 2026-04-16 2026-05-01
-    """)
+  unsettled = days_in(2026, "01-01 01-15 02-01 02-15 03-01 03-16 04-01 04-16 05-01")
   expect_tie(unsettled, winner: on_dates(1, 15), loser: on_dates(1, 16))
   expect_tie(
-    dates("2025-12-01") + unsettled + dates("2026-05-15 2026-05-16"),
+    days_in(2025, "12-01") + unsettled + days_in(2026, "05-15 05-16"),
     winner: on_dates(1, 16),
     loser: on_dates(1, 15),
   )
 
-  unsettled_first = dates("""
-    2026-01-15 2026-02-01 2026-02-15 2026-03-01 2026-03-15
-    2026-04-02 2026-04-15 2026-05-02 2026-05-15
-    """)
+  unsettled_first = days_in(2026, "01-15 02-01 02-15 03-01 03-15 04-02 04-15 05-02 05-15")
   expect_tie(unsettled_first, winner: on_dates(1, 15), loser: on_dates(2, 15))
 }
 

@@ -1,7 +1,7 @@
 // These tests run the real main, and the real Python, on a simulated machine.
 import glue
 import server/scenarios { CommandResult, run_command }
-import ./calendar { day, series }
+import ./calendar { day, days_in, series }
 import ./old_version { OldVersion }
 import ./patterns { Pattern, on_dates, slots }
 
@@ -24,48 +24,65 @@ fn with_tool(scene: fn()) {
   scenarios.run(main, autostart: false, files: [("feeds.csv", summer_off)], scene)
 }
 
+fn rows(name: Str, days: [Day], episode_type: Str = "", title: Str = "Episode") -> Text {
+  days.map(release => "{name},{calendar.date(release)},{title},{episode_type}\n").join("")
+}
+
+// Gives the feeds to the command in each way that it takes them.
+fn expect_report_of_csv(command: Str, input: Str, expected: Str) {
+  report = CommandResult { stdout: expected }
+  with_tool(() => {
+    scenarios.write_file("given.csv", input)
+    expect run_command("{command} given.csv") == report
+    expect run_command("{command} -", input: input) == report
+    expect run_command(command, input: input) == report
+  })
+}
+
+fn expect_report_of_rows(command: Str, feed: [Text], expected: Str) {
+  expect_report_of_csv(command, "show,published,title,type\n{feed.join("")}", expected)
+}
+
+fn expect_report(command: Str, shows: [(Str, List<Day>)], expected: Str) {
+  expect_report_of_rows(command, shows.map(((name, days)) => rows(name, days)), expected)
+}
+
+fn refusal(exit_code: u8, message: Str) -> CommandResult {
+  CommandResult { exit_code, stderr: "next-episode: {message}\n" }
+}
+
+const score_key = """
+  Asked: release days that had a later one to predict. Right: named the very day.
+  Both: times that both versions named a day. Off: the average miss on those, in days.
+  """
+
 test "a weekly show that took the summer off is monthly only to the old version" with scenarios {
-  expected = """
+  expect_report_of_csv("labels --on 2026-09-07", summer_off, """
     Show   Old label         Old next    New label          New next
     Birds  Too few releases  -           Too few releases   -
     Tides  Monthly           2026-09-27  Weekly on Mondays  2026-09-14
 
-    """
-
-  with_tool(() => {
-    expect run_command("labels feeds.csv --on 2026-09-07") == CommandResult { stdout: expected }
-    expect run_command("labels --on 2026-09-07", input: summer_off).stdout == expected
-    expect run_command("labels - --on 2026-09-07", input: summer_off).stdout == expected
-  })
+    """)
 }
 
 test "a trailer isn't evidence, and a show isn't listed before it posts" with scenarios {
-  expected = """
+  expect_report_of_csv("labels --on 2026-06-01", summer_off, """
     Show   Old label         Old next  New label         New next
     Tides  Too few releases  -         Too few releases  -
 
-    """
-
-  with_tool(() => {
-    expect run_command("labels feeds.csv --on 2026-06-01").stdout == expected
-  })
+    """)
 }
 
 test "both versions are scored on the same release days" with scenarios {
-  expected = """
+  expect_report_of_csv("score --on 2026-09-14", summer_off, """
     Show       Asked  Old right  Old wrong  New right  New wrong  Both  Old off  New off
     Birds          0          0          0          0          0     0        -        -
     Tides          7          3          2          1          1     2     38.0     31.5
     All shows      7          3          2          1          1     2     38.0     31.5
 
-    Asked: release days that had a later one to predict. Right: named the very day.
-    Both: times that both versions named a day. Off: the average miss on those, in days.
+    {score_key}
 
-    """
-
-  with_tool(() => {
-    expect run_command("score feeds.csv --on 2026-09-14") == CommandResult { stdout: expected }
-  })
+    """)
 }
 
 test "the samples give the two reports in README.md" with scenarios {
@@ -109,8 +126,7 @@ test "the samples give the two reports in README.md" with scenarios {
     Your Money         94          2         90         86          3    89      1.6      0.0
     All shows        2680       1449       1199       2378        102  2480      1.6      0.3
 
-    Asked: release days that had a later one to predict. Right: named the very day.
-    Both: times that both versions named a day. Off: the average miss on those, in days.
+    {score_key}
 
     """
 
@@ -130,8 +146,6 @@ test "without --on, an episode of today counts and one of tomorrow doesn't" with
   })
 }
 
-fn days_of_2026(dates: Str) -> List<Day> { dates.words().map(date => day("2026-{date}")) }
-
 const tides = "05-11 05-18 06-01 06-15 06-22 06-29"
 const birds = "05-25 06-01 06-08 06-15 06-22 06-29"
 const autumn = "09-07 09-14 09-21 09-28"
@@ -140,28 +154,13 @@ const harbour = """
   03-30 04-06 04-14 04-20 04-27 05-04 05-11 05-18 05-25 06-08 06-16 06-29
   """
 
-fn rows(name: Str, days: [Day], episode_type: Str = "", title: Str = "Episode") -> Text {
-  days.map(release => "{name},{calendar.date(release)},{title},{episode_type}\n").join("")
-}
-
-fn expect_report_of_rows(command: Str, feed: [Text], expected: Str) {
-  input = "show,published,title,type\n{feed.join("")}"
-  with_tool(() => {
-    expect run_command(command, input: input) == CommandResult { stdout: expected }
-  })
-}
-
-fn expect_report(command: Str, shows: [(Str, List<Day>)], expected: Str) {
-  expect_report_of_rows(command, shows.map(((name, days)) => rows(name, days)), expected)
-}
-
 test "skipped weeks, late episodes and extras don't cost a returning show its label"
     with scenarios {
   shows = [
-    ("Tides", days_of_2026("{tides} {autumn}")),
-    ("Birds", days_of_2026("{birds} 07-23 {autumn}")),
-    ("Harbour", days_of_2026("{harbour} {autumn}")),
-    ("Two", days_of_2026("{birds} 07-16 08-27 09-07")),
+    ("Tides", days_in(2026, "{tides} {autumn}")),
+    ("Birds", days_in(2026, "{birds} 07-23 {autumn}")),
+    ("Harbour", days_in(2026, "{harbour} {autumn}")),
+    ("Two", days_in(2026, "{birds} 07-16 08-27 09-07")),
   ]
 
   expect_report("labels --on 2026-09-07", shows, """
@@ -183,8 +182,8 @@ test "skipped weeks, late episodes and extras don't cost a returning show its la
 
 test "a weekly show that returns and goes quiet is on a break" with scenarios {
   shows = [
-    ("Thursdays", days_of_2026("05-14 05-21 06-04 06-18 06-25 07-02 09-03")),
-    ("Tides", days_of_2026("{tides} 09-07")),
+    ("Thursdays", days_in(2026, "05-14 05-21 06-04 06-18 06-25 07-02 09-03")),
+    ("Tides", days_in(2026, "{tides} 09-07")),
   ]
 
   expect_report("labels --on 2026-10-05", shows, """
@@ -196,13 +195,12 @@ test "a weekly show that returns and goes quiet is on a break" with scenarios {
 }
 
 test "a returning show is scored as a weekly one" with scenarios {
-  expect_report("score --on 2026-09-28", [("Tides", days_of_2026("{tides} {autumn}"))], """
+  expect_report("score --on 2026-09-28", [("Tides", days_in(2026, "{tides} {autumn}"))], """
     Show       Asked  Old right  Old wrong  New right  New wrong  Both  Old off  New off
     Tides          9          0          7          3          1     4     25.5     15.8
     All shows      9          0          7          3          1     4     25.5     15.8
 
-    Asked: release days that had a later one to predict. Right: named the very day.
-    Both: times that both versions named a day. Off: the average miss on those, in days.
+    {score_key}
 
     """)
 }
@@ -210,9 +208,9 @@ test "a returning show is scored as a weekly one" with scenarios {
 test "another weekday, a monthly rhythm or three extras cost a show its label" with scenarios {
   first_mondays = slots(:monthly_on_weekday(:first, :monday), day("2025-05-05"), 17)
   shows = [
-    ("Friday", days_of_2026("{tides} 10-02")),
+    ("Friday", days_in(2026, "{tides} 10-02")),
     ("Slowed", series("2025-03-31", 6) + first_mondays),
-    ("Three", days_of_2026("{birds} 07-16 08-04 08-21 10-05")),
+    ("Three", days_in(2026, "{birds} 07-16 08-04 08-21 10-05")),
   ]
 
   expect_report("labels --on 2026-10-05", shows, """
@@ -262,7 +260,7 @@ test "a bonus six days before a premiere doesn't bring the finale forward" with 
 
 test "a bonus isn't evidence or a sign of life, and doesn't spoil a comeback" with scenarios {
   today = [day("2026-02-09")]
-  in_the_break = ["2025-11-06", "2025-12-02", "2025-12-24", "2026-01-17"].map(date => day(date))
+  in_the_break = days_in(2025, "11-06 12-02 12-24") + days_in(2026, "01-17")
   feed = [
     rows("BonusAndFull", series("2026-01-05", 6)),
     rows("BonusAndFull", today, "bonus"),
@@ -290,7 +288,7 @@ test "a bonus isn't evidence or a sign of life, and doesn't spoil a comeback" wi
 test "a bonus day is still a question and an answer in the scores" with scenarios {
   feed = [
     rows("Extras", series("2026-01-05", 10)),
-    rows("Extras", days_of_2026("01-08 01-23 02-11 02-21 03-05"), "bonus"),
+    rows("Extras", days_in(2026, "01-08 01-23 02-11 02-21 03-05"), "bonus"),
   ]
 
   expect_report_of_rows("score --on 2026-03-31", feed, """
@@ -298,8 +296,7 @@ test "a bonus day is still a question and an answer in the scores" with scenario
     Extras        14          3          9          4          3     7      1.6      1.6
     All shows     14          3          9          4          3     7      1.6      1.6
 
-    Asked: release days that had a later one to predict. Right: named the very day.
-    Both: times that both versions named a day. Off: the average miss on those, in days.
+    {score_key}
 
     """)
 }
@@ -309,8 +306,7 @@ fn festival() -> List<Day> {
 }
 
 test "two short bursts aren't a schedule, however far apart they are" with scenarios {
-  scattered =
-    "01-09 02-21 04-01 05-16 07-02 08-14 10-07 11-21".words().map(date => day("2024-{date}"))
+  scattered = days_in(2024, "01-09 02-21 04-01 05-16 07-02 08-14 10-07 11-21")
   june = series("2026-06-07", 8, gap: 1)
   shows = [
     ("Festival", festival()),
@@ -365,8 +361,7 @@ test "the scores follow a change of pace, and have no promise from two bursts" w
     NowWeekly     33         26          5         25          3    28      0.8      0.8
     All shows     39         26          9         25          3    28      0.8      0.8
 
-    Asked: release days that had a later one to predict. Right: named the very day.
-    Both: times that both versions named a day. Off: the average miss on those, in days.
+    {score_key}
 
     """)
 }
@@ -417,7 +412,7 @@ test "twice a month on a weekday is told from every other week" with scenarios {
 
 test "six release days set a slower pace too, and five don't" with scenarios {
   shows = [
-    ("Gone Fortnightly", first_and_third_tuesdays("2025-07-01", 18) + days_of_2026("03-31 04-14")),
+    ("Gone Fortnightly", first_and_third_tuesdays("2025-07-01", 18) + days_in(2026, "03-31 04-14")),
     ("Slower By Five", series("2025-09-08", 19) + series("2026-01-19", 5, gap: 21)),
     ("Slower By Six", series("2025-08-18", 19) + series("2025-12-29", 6, gap: 21)),
     ("Slowest", series("2025-07-14", 19) + series("2025-11-24", 6, gap: 28)),
@@ -536,8 +531,7 @@ test "twice-a-month and three-weekly shows are scored by their patterns" with sc
     Three Weeks     16         14          0         11          0    11      0.0      0.0
     All shows       87         40         39         66          1    67      1.0      0.1
 
-    Asked: release days that had a later one to predict. Right: named the very day.
-    Both: times that both versions named a day. Off: the average miss on those, in days.
+    {score_key}
 
     """)
 }
@@ -547,8 +541,8 @@ fn every_ten_days(first: Str, count: Size = 6) -> List<Day> { series(first, coun
 test "a show with a rhythm but no fixed day has a rough schedule" with scenarios {
   quarters = ["2025-01", "2025-04", "2025-07", "2025-10", "2026-01", "2026-04"]
   shows = [
-    ("Any Day", days_of_2026("05-06 05-14 05-20 05-29 06-03 06-11")),
-    ("Mid Month", days_of_2026("01-10 02-13 03-11 04-14 05-09 06-12")),
+    ("Any Day", days_in(2026, "05-06 05-14 05-20 05-29 06-03 06-11")),
+    ("Mid Month", days_in(2026, "01-10 02-13 03-11 04-14 05-09 06-12")),
     ("Quarterly", quarters.map(month => day("{month}-01"))),
     ("Ten Days", every_ten_days("2026-04-04", 8)),
   ]
@@ -565,10 +559,10 @@ test "a show with a rhythm but no fixed day has a rough schedule" with scenarios
 
 test "a rough schedule's gaps are five days or more, and under twice the shortest" with scenarios {
   shows = [
-    ("Gap Of Four", days_of_2026("05-19 05-24 05-30 06-03 06-09 06-14")),
+    ("Gap Of Four", days_in(2026, "05-19 05-24 05-30 06-03 06-09 06-14")),
     ("Gaps Of Five", series("2026-05-20", 6, gap: 5)),
-    ("Just Twice", days_of_2026("04-15 04-24 05-06 05-24 06-03 06-14")),
-    ("Under Twice", days_of_2026("04-16 04-25 05-07 05-24 06-03 06-14")),
+    ("Just Twice", days_in(2026, "04-15 04-24 05-06 05-24 06-03 06-14")),
+    ("Under Twice", days_in(2026, "04-16 04-25 05-07 05-24 06-03 06-14")),
   ]
 
   expect_report("labels --on 2026-06-15", shows, """
@@ -586,8 +580,8 @@ test "a rough schedule is the rounded average over the latest six release days" 
     ("Back For Five", every_ten_days("2025-12-17") + every_ten_days("2026-05-06", 5)),
     ("Back For Six", every_ten_days("2025-12-07") + every_ten_days("2026-04-26")),
     ("Five So Far", every_ten_days("2026-05-06", 5)),
-    ("Rounds Down", days_of_2026("04-24 05-04 05-15 05-25 06-05 06-15")),
-    ("Rounds Up", days_of_2026("04-23 05-04 05-14 05-25 06-04 06-15")),
+    ("Rounds Down", days_in(2026, "04-24 05-04 05-15 05-25 06-05 06-15")),
+    ("Rounds Up", days_in(2026, "04-23 05-04 05-14 05-25 06-04 06-15")),
   ]
 
   expect_report("labels --on 2026-06-15", shows, """
@@ -625,9 +619,9 @@ test "a rough schedule has breaks and an end, but no seasons" with scenarios {
 test "a pattern comes before a rough schedule, which goes by the release days so far"
     with scenarios {
   feed = [
-    rows("One Late", days_of_2026("04-14 04-21 04-28 05-05 05-12 05-19 05-27 06-02 06-09")),
+    rows("One Late", days_in(2026, "04-14 04-21 04-28 05-05 05-12 05-19 05-27 06-02 06-09")),
     rows("Pay Day", slots(:monthly_on_date(15), day("2026-01-01"), 6)),
-    rows("Two Parts", every_ten_days("2026-04-21") + days_of_2026("06-10 06-17")),
+    rows("Two Parts", every_ten_days("2026-04-21") + days_in(2026, "06-10 06-17")),
     rows("Two Parts", [day("2026-06-14")], "trailer", "Coming soon"),
   ]
 
@@ -642,7 +636,7 @@ test "a pattern comes before a rough schedule, which goes by the release days so
 
 test "a rough date is right only on the very day" with scenarios {
   shows = [
-    ("Any Day", days_of_2026("04-22 04-30 05-06 05-15 05-20 05-28 06-04 06-10 06-18 06-25")),
+    ("Any Day", days_in(2026, "04-22 04-30 05-06 05-15 05-20 05-28 06-04 06-10 06-18 06-25")),
     ("Ten Days", every_ten_days("2026-03-25", 10)),
     ("Took A Break", every_ten_days("2026-02-18", 7) + every_ten_days("2026-06-03", 3)),
   ]
@@ -654,8 +648,7 @@ test "a rough date is right only on the very day" with scenarios {
     Took A Break      9          4          3          1          1     2     17.5     17.5
     All shows        27         13          8          7          3    10      3.7      3.7
 
-    Asked: release days that had a later one to predict. Right: named the very day.
-    Both: times that both versions named a day. Off: the average miss on those, in days.
+    {score_key}
 
     """)
 }
@@ -682,7 +675,7 @@ test "only the old version names an overdue show's date, and a bonus doesn't mov
 
 test "six release days make a show monthly, whatever it was, and five don't" with scenarios {
   fifteenths = slots(:monthly_on_date(15), day("2026-01-01"), 6)
-  first_mondays = days_of_2026("02-02 03-02 04-06 05-04 06-01")
+  first_mondays = days_in(2026, "02-02 03-02 04-06 05-04 06-01")
   shows = [
     ("Daily", series("2025-12-01", 31, gap: 1) + fifteenths),
     ("Mondays", series("2025-07-07", 27) + first_mondays),
@@ -722,10 +715,10 @@ test "a season that overran by more than a week goes on, with no return date" wi
   premieres = ["2025-04-01", "2025-09-30", "2026-03-31"]
   fortnightly = premieres.flat_map(first => series(first, 7, gap: 14))
   shows = [
-    ("Overrun", monthly + days_of_2026("07-14")),
+    ("Overrun", monthly + days_in(2026, "07-14")),
     ("Usual", monthly),
-    ("SevenOver", fortnightly + days_of_2026("06-30")),
-    ("EightOver", fortnightly + days_of_2026("07-01")),
+    ("SevenOver", fortnightly + days_in(2026, "06-30")),
+    ("EightOver", fortnightly + days_in(2026, "07-01")),
   ]
 
   expect_report("labels --on 2026-07-20", shows, """
@@ -744,40 +737,32 @@ test "an invisible space doesn't split a show or hide a column" with scenarios {
     rows("Tides", series("2026-01-05", 4), "full"),
     "\u{3000}Tides,2026-02-02\u{a0},Ep,full\n",
     "Tides\u{a0},2026-02-09,Ep,full\n",
-    rows("Waves", days_of_2026("01-05"), "trailer"),
+    rows("Waves", days_in(2026, "01-05"), "trailer"),
     rows("Waves", series("2026-01-12", 5), "full"),
   ].join("")
-  expected = """
+
+  expect_report_of_csv("labels --on 2026-02-09", input, """
     Show   Old label  Old next    New label          New next
     Tides  Weekly     2026-02-16  Weekly on Mondays  2026-02-16
     Waves  Weekly     2026-02-16  Too few releases   -
 
-    """
-
-  with_tool(() => {
-    expect run_command("labels --on 2026-02-09", input: input) == CommandResult { stdout: expected }
-  })
+    """)
 }
 
-fn expect_weekly_tides(input: Str) {
-  expected = """
-    Show   Old label  Old next    New label          New next
-    Tides  Weekly     2026-02-16  Weekly on Mondays  2026-02-16
+const weekly_tides = """
+  Show   Old label  Old next    New label          New next
+  Tides  Weekly     2026-02-16  Weekly on Mondays  2026-02-16
 
-    """
-
-  with_tool(() => {
-    expect run_command("labels --on 2026-02-09", input: input) == CommandResult { stdout: expected }
-  })
-}
+  """
 
 test "two unused columns may have the same name" with scenarios {
   feed = series("2026-01-05", 6).map(release => "Tides,News,{calendar.date(release)},Ep,Science\n")
-  expect_weekly_tides("show,category,published,title,category\n{feed.join("")}")
+  input = "show,category,published,title,category\n{feed.join("")}"
+  expect_report_of_csv("labels --on 2026-02-09", input, weekly_tides)
 }
 
 test "a timestamp needs no offset" with scenarios {
-  expect_weekly_tides("""
+  input = """
     show,published,title
     Tides,2026-01-05 10:00:00,Ep
     Tides,2026-01-12T23:59:59,Ep
@@ -785,7 +770,9 @@ test "a timestamp needs no offset" with scenarios {
     Tides,2026-01-26,Ep
     Tides,2026-02-02T23:00:00-08:00,Ep
     Tides,2026-02-09 00:00:00,Ep
-    """)
+    """
+
+  expect_report_of_csv("labels --on 2026-02-09", input, weekly_tides)
 }
 
 test "an impossible time with no offset is refused with its line" with scenarios {
@@ -802,10 +789,6 @@ test "a show's name can't control the terminal" with scenarios {
       run_command("labels --on 2026-01-05", input: "show,published,title\n\x1b[2J,2026-01-05,A")
     expect printed.stdout.contains("\u{fffd}[2J")
   })
-}
-
-fn refusal(exit_code: u8, message: Str) -> CommandResult {
-  CommandResult { exit_code, stderr: "next-episode: {message}\n" }
 }
 
 test "bad input is refused" with scenarios {
