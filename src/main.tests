@@ -1,4 +1,5 @@
-// These tests run the real main, and the real Python, on a simulated machine.
+// These tests run the real main, and the real Python, on a simulated machine. This file has the
+// helpers, and the tests of the commands themselves. end_to_end/ has a file for each other subject.
 import glue
 import server/scenarios { CommandResult, run_command }
 import ./calendar { day, days_in, series }
@@ -20,16 +21,16 @@ const summer_off = """
   Birds,2026-09-01,Pilot
   """
 
-fn with_tool(scene: fn()) {
+pub fn with_tool(scene: fn()) {
   scenarios.run(main, autostart: false, files: [("feeds.csv", summer_off)], scene)
 }
 
-fn rows(name: Str, days: [Day], episode_type: Str = "", title: Str = "Episode") -> Text {
+pub fn rows(name: Str, days: [Day], episode_type: Str = "", title: Str = "Episode") -> Text {
   days.map(release => "{name},{calendar.date(release)},{title},{episode_type}\n").join("")
 }
 
 // Gives the feeds to the command in each way that it takes them.
-fn expect_report_of_csv(command: Str, input: Str, expected: Str) {
+pub fn expect_report_of_csv(command: Str, input: Str, expected: Str) {
   report = CommandResult { stdout: expected }
   with_tool(() => {
     scenarios.write_file("given.csv", input)
@@ -39,19 +40,19 @@ fn expect_report_of_csv(command: Str, input: Str, expected: Str) {
   })
 }
 
-fn expect_report_of_rows(command: Str, feed: [Text], expected: Str) {
+pub fn expect_report_of_rows(command: Str, feed: [Text], expected: Str) {
   expect_report_of_csv(command, "show,published,title,type\n{feed.join("")}", expected)
 }
 
-fn expect_report(command: Str, shows: [(Str, List<Day>)], expected: Str) {
+pub fn expect_report(command: Str, shows: [(Str, List<Day>)], expected: Str) {
   expect_report_of_rows(command, shows.map(((name, days)) => rows(name, days)), expected)
 }
 
-fn refusal(exit_code: u8, message: Str) -> CommandResult {
+pub fn refusal(exit_code: u8, message: Str) -> CommandResult {
   CommandResult { exit_code, stderr: "next-episode: {message}\n" }
 }
 
-const score_key = """
+pub const score_key = """
   Asked: release days that had a later one to predict. Right: named the very day.
   Both: times that both versions named a day. Off: the average miss on those, in days.
   """
@@ -729,121 +730,6 @@ test "a season that overran by more than a week goes on, with no return date" wi
     Usual      Occasional   2026-09-02  Monthly on the 15th, between seasons  2027-03-15
 
     """)
-}
-
-test "an invisible space doesn't split a show or hide a column" with scenarios {
-  input = [
-    "show,published,title,type\u{a0}\n",
-    rows("Tides", series("2026-01-05", 4), "full"),
-    "\u{3000}Tides,2026-02-02\u{a0},Ep,full\n",
-    "Tides\u{a0},2026-02-09,Ep,full\n",
-    rows("Waves", days_in(2026, "01-05"), "trailer"),
-    rows("Waves", series("2026-01-12", 5), "full"),
-  ].join("")
-
-  expect_report_of_csv("labels --on 2026-02-09", input, """
-    Show   Old label  Old next    New label          New next
-    Tides  Weekly     2026-02-16  Weekly on Mondays  2026-02-16
-    Waves  Weekly     2026-02-16  Too few releases   -
-
-    """)
-}
-
-const weekly_tides = """
-  Show   Old label  Old next    New label          New next
-  Tides  Weekly     2026-02-16  Weekly on Mondays  2026-02-16
-
-  """
-
-test "two unused columns may have the same name" with scenarios {
-  feed = series("2026-01-05", 6).map(release => "Tides,News,{calendar.date(release)},Ep,Science\n")
-  input = "show,category,published,title,category\n{feed.join("")}"
-  expect_report_of_csv("labels --on 2026-02-09", input, weekly_tides)
-}
-
-test "a timestamp needs no offset" with scenarios {
-  input = """
-    show,published,title
-    Tides,2026-01-05 10:00:00,Ep
-    Tides,2026-01-12T23:59:59,Ep
-    Tides,2026-01-19T00:00:00.250,Ep
-    Tides,2026-01-26,Ep
-    Tides,2026-02-02T23:00:00-08:00,Ep
-    Tides,2026-02-09 00:00:00,Ep
-    """
-
-  expect_report_of_csv("labels --on 2026-02-09", input, weekly_tides)
-}
-
-test "an impossible time with no offset is refused with its line" with scenarios {
-  input = "show,published,title\nTides,2026-01-05 10:00:00,Ep\nTides,2026-01-12 25:00:00,Ep\n"
-  with_tool(() => {
-    expect run_command("labels --on 2026-02-09", input: input)
-      == refusal(1, "line 3: expected a date such as 2026-09-07 or 2026-09-07T06:00:00-04:00")
-  })
-}
-
-test "a show's name can't control the terminal" with scenarios {
-  with_tool(() => {
-    printed =
-      run_command("labels --on 2026-01-05", input: "show,published,title\n\x1b[2J,2026-01-05,A")
-    expect printed.stdout.contains("\u{fffd}[2J")
-  })
-}
-
-test "bad input is refused" with scenarios {
-  with_tool(() => {
-    expect run_command("labels x") == refusal(2, `"x": no such file or folder`)
-    expect run_command("labels feeds.csv --on 2026-02-30").exit_code == 2
-    expect run_command("labels", input: "show,title\n")
-      == refusal(1, "line 1: no column is named published")
-    expect run_command("labels", input: "show,published,title\nA,2026-01-05\n")
-      == refusal(1, "a row has a different number of cells than the header, on line 2")
-  })
-}
-
-test "a stray Latin-1 byte or a bad header is refused with its own line" with scenarios {
-  with_tool(() => {
-    scenarios.write_file("latin1.csv", concat([
-      "show,published,title\nA,2026-01-05,Caf",
-      [u8(233)],
-    ]))
-    expect run_command("labels latin1.csv") == refusal(1, "line 2: the feeds aren't UTF-8")
-    expect run_command("labels", input: "\n\nshow,title\n")
-      == refusal(1, "line 3: no column is named published")
-  })
-}
-
-// A ~ stands for a byte that isn't UTF-8.
-table Fault        | line: Str                    | is_header: Bool {
-  missing_column   | "show,title"                 | true
-  repeated_column  | "show,published,title,Title" | true
-  byte_in_header   | "show,published,title,~"     | true
-  byte_in_row      | "A,2026-01-05,Caf~"          | false
-  no_name          | ",2026-01-05,One"            | false
-  bad_date         | "A,Monday,One"               | false
-  too_few_cells    | "A,2026-01-05"               | false
-  too_many_cells   | "A,2026-01-05,One,Two"       | false
-  stray_quote      | `A,2026-01-05,12" vinyl`     | false
-  text_after_quote | `A,2026-01-05,"One" and two` | false
-}
-
-test "every kind of fault is refused with its line, whatever comes before it" with scenarios {
-  fault = each(Fault.all)
-  var lines = List.filled(each(0, 2), "")
-  if not fault.is_header {
-    lines.push("show,published,title")
-    lines.extend(["É,2026-01-05,One", "", `A,2026-01-05,"One`, `and two"`].first_items(each(0, 4)))
-  }
-
-  lines.push(fault.line)
-  text = (lines + ["A,2026-01-12,Two"]).join(each("\n", "\r\n"))
-  with_tool(() => {
-    scenarios.write_file("bad.csv", text.bytes.replace("~", [u8(233)]))
-    refused = run_command("labels bad.csv")
-    expect refused.exit_code == 1 and refused.stdout == ""
-    expect refused.stderr.cut_text("line ").1?.first_bytes(1) == "{lines.size}"
-  })
 }
 
 test "a failure in Python is reported" with scenarios {
