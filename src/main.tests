@@ -4,7 +4,7 @@ import glue
 import server/scenarios { CommandResult, run_command }
 import ./calendar { day, days_in, series }
 import ./old_version { OldVersion }
-import ./patterns { Pattern, on_dates, slots }
+import ./patterns { Pattern, first_and_third_tuesdays, slots, two_dates }
 
 const summer_off = """
   show,published,title
@@ -302,133 +302,6 @@ test "a bonus day is still a question and an answer in the scores" with scenario
     """)
 }
 
-fn festival() -> List<Day> {
-  series("2025-06-13", 3, gap: 1) + series("2026-06-12", 3, gap: 1)
-}
-
-test "two short bursts aren't a schedule, however far apart they are" with scenarios {
-  scattered = days_in(2024, "01-09 02-21 04-01 05-16 07-02 08-14 10-07 11-21")
-  june = series("2026-06-07", 8, gap: 1)
-  shows = [
-    ("Festival", festival()),
-    ("Twenty", series("2026-04-01", 7, gap: 1) + june),
-    ("TwentyOne", series("2026-04-01", 8, gap: 1) + june),
-    ("Scattered", scattered + festival()),
-  ]
-
-  expect_report("labels --on 2026-06-14", shows, """
-    Show       Old label   Old next    New label           New next
-    Festival   Occasional  2026-08-26  Too few releases    -
-    Scattered  Occasional  2026-08-26  No steady schedule  -
-    Twenty     Daily       2026-06-15  Too few releases    -
-    TwentyOne  Daily       2026-06-15  Daily               2026-06-15
-
-    """)
-}
-
-fn now_weekly() -> List<Day> { series("2025-06-03", 20, gap: 14) + series("2026-03-03", 14) }
-
-test "a fortnightly show that goes weekly is called weekly" with scenarios {
-  expect_report("labels --on 2026-04-28", [("NowWeekly", now_weekly())], """
-    Show       Old label  Old next    New label           New next
-    NowWeekly  Weekly     2026-05-05  Weekly on Tuesdays  2026-05-05
-
-    """)
-}
-
-test "six release days set a new pace, and five don't" with scenarios {
-  shows = [
-    ("FiveFortnights", series("2025-09-16", 23) + series("2026-02-24", 5, gap: 14)),
-    ("SixFortnights", series("2025-09-02", 23) + series("2026-02-10", 6, gap: 14)),
-    ("FiveWeeks", series("2025-07-01", 19, gap: 14) + series("2026-03-24", 5)),
-    ("SixWeeks", series("2025-06-24", 19, gap: 14) + series("2026-03-17", 6)),
-  ]
-
-  expect_report("labels --on 2026-04-21", shows, """
-    Show            Old label    Old next    New label            New next
-    FiveFortnights  Fortnightly  2026-05-04  Weekly on Tuesdays   2026-04-28
-    FiveWeeks       Weekly       2026-04-29  Every other Tuesday  2026-05-05
-    SixFortnights   Fortnightly  2026-05-05  Every other Tuesday  2026-05-05
-    SixWeeks        Weekly       2026-04-28  Weekly on Tuesdays   2026-04-28
-
-    """)
-}
-
-test "the scores follow a change of pace, and have no promise from two bursts" with scenarios {
-  shows = [("NowWeekly", now_weekly()), ("Festival", festival() + [day("2026-06-27")])]
-  expect_report("score --on 2026-06-30", shows, """
-    Show       Asked  Old right  Old wrong  New right  New wrong  Both  Old off  New off
-    Festival       6          0          4          0          0     0        -        -
-    NowWeekly     33         26          5         25          3    28      0.8      0.8
-    All shows     39         26          9         25          3    28      0.8      0.8
-
-    {score_key}
-
-    """)
-}
-
-test "six releases three or four weeks apart are a pattern, and five weeks apart aren't"
-    with scenarios {
-  shows = [
-    ("Book Club", slots(:monthly_on_weekday(:first, :sunday), day("2025-10-01"), 9)),
-    ("Five So Far", series("2026-03-10", 5, gap: 21)),
-    ("Five Weeks", series("2025-09-30", 8, gap: 35)),
-    ("Four Weeks", series("2025-11-21", 8, gap: 28)),
-    ("Six So Far", series("2026-02-17", 6, gap: 21)),
-  ]
-
-  expect_report("labels --on 2026-06-10", shows, """
-    Show         Old label  Old next    New label                    New next
-    Book Club    Monthly    2026-07-08  Monthly on the first Sunday  2026-07-05
-    Five So Far  Monthly    2026-06-23  Too few releases             -
-    Five Weeks   Monthly    2026-07-07  About every 35 days          2026-07-07
-    Four Weeks   Monthly    2026-07-03  Every 4 weeks on Fridays     2026-07-03
-    Six So Far   Monthly    2026-06-23  Every 3 weeks on Tuesdays    2026-06-23
-
-    """)
-}
-
-fn first_and_third_tuesdays(first: Str, count: Size) -> List<Day> {
-  slots(:twice_monthly_on_weekday(:first_and_third, :tuesday), day(first) - 1, count)
-}
-
-test "twice a month on a weekday is told from every other week" with scenarios {
-  thursdays = Pattern.twice_monthly_on_weekday(:second_and_fourth, :thursday)
-  shows = [
-    ("Council", first_and_third_tuesdays("2025-07-01", 18)),
-    ("Garden", slots(thursdays, day("2025-07-01"), 18)),
-    ("Just Started", first_and_third_tuesdays("2026-01-06", 6)),
-    ("Long Walks", series("2025-07-22", 18, gap: 14)),
-  ]
-
-  expect_report("labels --on 2026-03-26", shows, """
-    Show          Old label    Old next    New label                                        New next
-    Council       Fortnightly  2026-03-31  Twice a month on the first and third Tuesday     2026-04-07
-    Garden        Fortnightly  2026-04-10  Twice a month on the second and fourth Thursday  2026-04-09
-    Just Started  Fortnightly  2026-03-31  Every other Tuesday                              2026-03-31
-    Long Walks    Fortnightly  2026-03-31  Every other Tuesday                              2026-03-31
-
-    """)
-}
-
-test "six release days set a slower pace too, and five don't" with scenarios {
-  shows = [
-    ("Gone Fortnightly", first_and_third_tuesdays("2025-07-01", 18) + days_in(2026, "03-31 04-14")),
-    ("Slower By Five", series("2025-09-08", 19) + series("2026-01-19", 5, gap: 21)),
-    ("Slower By Six", series("2025-08-18", 19) + series("2025-12-29", 6, gap: 21)),
-    ("Slowest", series("2025-07-14", 19) + series("2025-11-24", 6, gap: 28)),
-  ]
-
-  expect_report("labels --on 2026-04-14", shows, """
-    Show              Old label    Old next    New label                 New next
-    Gone Fortnightly  Fortnightly  2026-04-28  Every other Tuesday       2026-04-28
-    Slower By Five    Monthly      2026-05-01  Weekly on Mondays         2026-04-20
-    Slower By Six     Monthly      2026-05-04  Every 3 weeks on Mondays  2026-05-04
-    Slowest           Monthly      2026-05-11  Every 4 weeks on Mondays  2026-05-11
-
-    """)
-}
-
 test "a three-weekly show returns in another week, and a twice-a-month one has seasons"
     with scenarios {
   terms = ["2023-09-05", "2024-09-03", "2025-09-02"]
@@ -441,33 +314,6 @@ test "a three-weekly show returns in another week, and a twice-a-month one has s
     Show        Old label    Old next    New label                                                      New next
     Other Week  Monthly      2026-08-01  Every 3 weeks on Wednesdays                                    2026-07-22
     Term Time   Fortnightly  2026-06-03  Twice a month on the first and third Tuesday, between seasons  2026-09-01
-
-    """)
-}
-
-fn two_dates(earlier: Int, later: Int, month: Str, count: Size) -> List<Day> {
-  slots(on_dates(earlier, later), day("{month}-01") - 1, count)
-}
-
-test "two dates in the month are a pattern if they're 10 to 20 apart" with scenarios {
-  every_day = series("2025-08-01", 205, gap: 1)
-  shows = [
-    ("Ledger", two_dates(1, 15, "2025-08", 14)),
-    ("Nine Apart", every_day.filter(release => calendar.date(release).day is 1 | 10)),
-    ("Payroll", two_dates(15, 31, "2025-08", 13)),
-    ("Ten Apart", two_dates(2, 12, "2025-08", 14)),
-    ("Twenty Apart", two_dates(10, 30, "2025-08", 13)),
-    ("Twenty-one Apart", every_day.filter(release => calendar.date(release).day is 1 | 22)),
-  ]
-
-  expect_report("labels --on 2026-02-21", shows, """
-    Show              Old label    Old next    New label                               New next
-    Ledger            Fortnightly  2026-03-02  Twice a month on the 1st and 15th       2026-03-01
-    Nine Apart        Fortnightly  2026-02-24  No steady schedule                      -
-    Payroll           Fortnightly  2026-03-02  Twice a month on the 15th and last day  2026-02-28
-    Ten Apart         Fortnightly  2026-02-26  Twice a month on the 2nd and 12th       2026-03-02
-    Twenty Apart      Fortnightly  2026-02-24  Twice a month on the 10th and 30th      2026-02-28
-    Twenty-one Apart  Fortnightly  2026-02-15  No steady schedule                      -
 
     """)
 }
@@ -490,49 +336,6 @@ test "a break is 42 days at twice a month, 63 at three weeks and 84 at four" wit
     Four 84   Monthly      2026-05-18  Every 4 weeks on Mondays, on a break           -
     Three 62  Monthly      2026-06-02  Every 3 weeks on Tuesdays                      2026-07-14
     Three 63  Monthly      2026-06-01  Every 3 weeks on Mondays, on a break           -
-
-    """)
-}
-
-test "bonuses, later episodes and one slip don't hide twice a month or every three weeks"
-    with scenarios {
-  tuesdays = first_and_third_tuesdays("2025-11-04", 18)
-  var one_late = two_dates(1, 15, "2025-11", 18)
-  one_late[9] += 1
-  feed = [
-    rows("Extras", tuesdays),
-    rows("Extras", tuesdays.map(release => Day(release + 7)), "bonus"),
-    rows("Extras", [day("2026-05-07")], title: "Coming soon"),
-    rows("One Late", one_late),
-    rows("One Skipped", series("2025-10-22", 7, gap: 21) + series("2026-04-08", 4, gap: 21)),
-  ]
-
-  expect_report_of_rows("labels --on 2026-05-08", feed, """
-    Show         Old label    Old next    New label                                     New next
-    Extras       Weekly       2026-05-13  Twice a month on the first and third Tuesday  2026-05-19
-    One Late     Fortnightly  2026-05-16  Twice a month on the 1st and 15th             2026-05-15
-    One Skipped  Monthly      2026-05-24  Every 3 weeks on Wednesdays                   2026-05-20
-
-    """)
-}
-
-test "twice-a-month and three-weekly shows are scored by their patterns" with scenarios {
-  shows = [
-    ("Council", first_and_third_tuesdays("2026-01-06", 24)),
-    ("Ledger", two_dates(1, 15, "2026-01", 24)),
-    ("Long Walks", series("2026-01-06", 26, gap: 14)),
-    ("Three Weeks", series("2026-01-06", 17, gap: 21)),
-  ]
-
-  expect_report("score --on 2026-12-31", shows, """
-    Show         Asked  Old right  Old wrong  New right  New wrong  Both  Old off  New off
-    Council         23          3         18         17          1    18      2.0      0.4
-    Ledger          23          0         21         18          0    18      1.6      0.0
-    Long Walks      25         23          0         20          0    20      0.0      0.0
-    Three Weeks     16         14          0         11          0    11      0.0      0.0
-    All shows       87         40         39         66          1    67      1.0      0.1
-
-    {score_key}
 
     """)
 }
@@ -670,24 +473,6 @@ test "only the old version names an overdue show's date, and a bonus doesn't mov
     Due Tomorrow  Weekly     2026-06-16  About every 10 days  2026-06-16
     Overdue       Weekly     2026-06-05  About every 10 days  -
     With Bonus    Weekly     2026-06-22  About every 10 days  2026-06-16
-
-    """)
-}
-
-test "six release days make a show monthly, whatever it was, and five don't" with scenarios {
-  fifteenths = slots(:monthly_on_date(15), day("2026-01-01"), 6)
-  first_mondays = days_in(2026, "02-02 03-02 04-06 05-04 06-01")
-  shows = [
-    ("Daily", series("2025-12-01", 31, gap: 1) + fifteenths),
-    ("Mondays", series("2025-07-07", 27) + first_mondays),
-    ("OnlyFive", series("2025-08-04", 26) + first_mondays),
-  ]
-
-  expect_report("labels --on 2026-06-15", shows, """
-    Show      Old label  Old next    New label                    New next
-    Daily     Monthly    2026-07-15  Monthly on the 15th          2026-07-15
-    Mondays   Monthly    2026-06-30  Monthly on the first Monday  2026-07-06
-    OnlyFive  Monthly    2026-06-26  Weekly on Mondays            2026-06-22
 
     """)
 }

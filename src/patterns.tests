@@ -51,6 +51,14 @@ pub fn on_dates(earlier: time.Day, later: time.Day) -> Pattern {
   :twice_monthly_on_dates(DatePair { earlier, later })
 }
 
+pub fn first_and_third_tuesdays(first: Str, count: Size) -> List<Day> {
+  slots(:twice_monthly_on_weekday(:first_and_third, :tuesday), day(first) - 1, count)
+}
+
+pub fn two_dates(earlier: Int, later: Int, month: Str, count: Size) -> List<Day> {
+  slots(on_dates(earlier, later), day("{month}-01") - 1, count)
+}
+
 pub fn every_pattern() -> List<Pattern> {
   var all = List<Pattern>()
   for bits in 1..128 {
