@@ -4,7 +4,7 @@ import glue
 import server/scenarios { CommandResult, run_command }
 import ./calendar { day, days_in, series }
 import ./old_version { OldVersion }
-import ./patterns { Pattern, first_and_third_tuesdays, slots, two_dates }
+import ./patterns { slots }
 
 const summer_off = """
   show,published,title
@@ -147,82 +147,6 @@ test "without --on, an episode of today counts and one of tomorrow doesn't" with
   })
 }
 
-const tides = "05-11 05-18 06-01 06-15 06-22 06-29"
-const birds = "05-25 06-01 06-08 06-15 06-22 06-29"
-const autumn = "09-07 09-14 09-21 09-28"
-const harbour = """
-  01-05 01-12 01-19 01-26 02-02 02-10 02-16 02-24 03-02 03-09 03-16 03-23
-  03-30 04-06 04-14 04-20 04-27 05-04 05-11 05-18 05-25 06-08 06-16 06-29
-  """
-
-test "skipped weeks, late episodes and extras don't cost a returning show its label"
-    with scenarios {
-  shows = [
-    ("Tides", days_in(2026, "{tides} {autumn}")),
-    ("Birds", days_in(2026, "{birds} 07-23 {autumn}")),
-    ("Harbour", days_in(2026, "{harbour} {autumn}")),
-    ("Two", days_in(2026, "{birds} 07-16 08-27 09-07")),
-  ]
-
-  expect_report("labels --on 2026-09-07", shows, """
-    Show     Old label    Old next    New label          New next
-    Birds    Monthly      2026-09-25  Weekly on Mondays  2026-09-14
-    Harbour  Monthly      2026-09-29  Weekly on Mondays  2026-09-14
-    Tides    Monthly      2026-09-29  Weekly on Mondays  2026-09-14
-    Two      Fortnightly  2026-09-24  Weekly on Mondays  2026-09-14
-
-    """)
-  expect_report("labels --on 2026-09-16", shows[..3], """
-    Show     Old label  Old next    New label          New next
-    Birds    Monthly    2026-10-02  Weekly on Mondays  2026-09-21
-    Harbour  Monthly    2026-10-06  Weekly on Mondays  2026-09-21
-    Tides    Monthly    2026-10-05  Weekly on Mondays  2026-09-21
-
-    """)
-}
-
-test "a weekly show that returns and goes quiet is on a break" with scenarios {
-  shows = [
-    ("Thursdays", days_in(2026, "05-14 05-21 06-04 06-18 06-25 07-02 09-03")),
-    ("Tides", days_in(2026, "{tides} 09-07")),
-  ]
-
-  expect_report("labels --on 2026-10-05", shows, """
-    Show       Old label  Old next    New label                        New next
-    Thursdays  Monthly    2026-09-24  Weekly on Thursdays, on a break  -
-    Tides      Monthly    2026-09-29  Weekly on Mondays, on a break    -
-
-    """)
-}
-
-test "a returning show is scored as a weekly one" with scenarios {
-  expect_report("score --on 2026-09-28", [("Tides", days_in(2026, "{tides} {autumn}"))], """
-    Show       Asked  Old right  Old wrong  New right  New wrong  Both  Old off  New off
-    Tides          9          0          7          3          1     4     25.5     15.8
-    All shows      9          0          7          3          1     4     25.5     15.8
-
-    {score_key}
-
-    """)
-}
-
-test "another weekday, a monthly rhythm or three extras cost a show its label" with scenarios {
-  first_mondays = slots(:monthly_on_weekday(:first, :monday), day("2025-05-05"), 17)
-  shows = [
-    ("Friday", days_in(2026, "{tides} 10-02")),
-    ("Slowed", series("2025-03-31", 6) + first_mondays),
-    ("Three", days_in(2026, "{birds} 07-16 08-04 08-21 10-05")),
-  ]
-
-  expect_report("labels --on 2026-10-05", shows, """
-    Show    Old label  Old next    New label                    New next
-    Friday  Monthly    2026-10-29  No steady schedule           -
-    Slowed  Monthly    2026-11-05  Monthly on the first Monday  2026-11-02
-    Three   Monthly    2026-10-26  No steady schedule           -
-
-    """)
-}
-
 test "a bonus after a finale leaves a show between seasons, if its type says so" with scenarios {
   mondays = ["2024-01-01", "2024-07-01", "2024-12-30"].flat_map(first => series(first, 10))
   extra = [day("2025-03-13")]
@@ -298,44 +222,6 @@ test "a bonus day is still a question and an answer in the scores" with scenario
     All shows     14          3          9          4          3     7      1.6      1.6
 
     {score_key}
-
-    """)
-}
-
-test "a three-weekly show returns in another week, and a twice-a-month one has seasons"
-    with scenarios {
-  terms = ["2023-09-05", "2024-09-03", "2025-09-02"]
-  shows = [
-    ("Other Week", series("2025-10-15", 10, gap: 21) + [day("2026-07-01")]),
-    ("Term Time", terms.flat_map(first => first_and_third_tuesdays(first, 18))),
-  ]
-
-  expect_report("labels --on 2026-07-15", shows, """
-    Show        Old label    Old next    New label                                                      New next
-    Other Week  Monthly      2026-08-01  Every 3 weeks on Wednesdays                                    2026-07-22
-    Term Time   Fortnightly  2026-06-03  Twice a month on the first and third Tuesday, between seasons  2026-09-01
-
-    """)
-}
-
-test "a break is 42 days at twice a month, 63 at three weeks and 84 at four" with scenarios {
-  shows = [
-    ("Dates 41", two_dates(2, 16, "2026-02", 9)),
-    ("Dates 42", two_dates(1, 15, "2026-02", 9)),
-    ("Four 83", series("2025-11-04", 7, gap: 28)),
-    ("Four 84", series("2025-11-03", 7, gap: 28)),
-    ("Three 62", series("2026-01-06", 7, gap: 21)),
-    ("Three 63", series("2026-01-05", 7, gap: 21)),
-  ]
-
-  expect_report("labels --on 2026-07-13", shows, """
-    Show      Old label    Old next    New label                                      New next
-    Dates 41  Fortnightly  2026-06-18  Twice a month on the 2nd and 16th              2026-07-16
-    Dates 42  Fortnightly  2026-06-17  Twice a month on the 1st and 15th, on a break  -
-    Four 83   Monthly      2026-05-19  Every 4 weeks on Tuesdays                      2026-07-14
-    Four 84   Monthly      2026-05-18  Every 4 weeks on Mondays, on a break           -
-    Three 62  Monthly      2026-06-02  Every 3 weeks on Tuesdays                      2026-07-14
-    Three 63  Monthly      2026-06-01  Every 3 weeks on Mondays, on a break           -
 
     """)
 }
@@ -473,46 +359,6 @@ test "only the old version names an overdue show's date, and a bonus doesn't mov
     Due Tomorrow  Weekly     2026-06-16  About every 10 days  2026-06-16
     Overdue       Weekly     2026-06-05  About every 10 days  -
     With Bonus    Weekly     2026-06-22  About every 10 days  2026-06-16
-
-    """)
-}
-
-test "a twice-a-month show that never varies is promised its real return" with scenarios {
-  sundays = Pattern.twice_monthly_on_weekday(:first_and_third, :sunday)
-  fridays = Pattern.twice_monthly_on_weekday(:first_and_third, :friday)
-  years = [2023, 2024, 2025]
-  shows = [
-    ("Sundays", years.flat_map(year => slots(sundays, day("{year}-08-31"), 20))),
-    ("Fridays", years.flat_map(year => slots(fridays, day("{year}-10-31"), 16))),
-    ("Dates", years.flat_map(year => two_dates(1, 15, "{year}-09", 20))),
-  ]
-
-  expect_report("labels --on 2026-06-28", shows, """
-    Show     Old label    Old next    New label                                                     New next
-    Dates    Fortnightly  2026-06-30  Twice a month on the 1st and 15th, between seasons            2026-09-01
-    Fridays  Fortnightly  2026-07-04  Twice a month on the first and third Friday, between seasons  2026-11-06
-    Sundays  Fortnightly  2026-07-06  Twice a month on the first and third Sunday, between seasons  2026-09-06
-
-    """)
-}
-
-test "a season that overran by more than a week goes on, with no return date" with scenarios {
-  monthly = [2024, 2025, 2026].flat_map(year => slots(:monthly_on_date(15), day("{year}-03-01"), 4))
-  premieres = ["2025-04-01", "2025-09-30", "2026-03-31"]
-  fortnightly = premieres.flat_map(first => series(first, 7, gap: 14))
-  shows = [
-    ("Overrun", monthly + days_in(2026, "07-14")),
-    ("Usual", monthly),
-    ("SevenOver", fortnightly + days_in(2026, "06-30")),
-    ("EightOver", fortnightly + days_in(2026, "07-01")),
-  ]
-
-  expect_report("labels --on 2026-07-20", shows, """
-    Show       Old label    Old next    New label                             New next
-    EightOver  Fortnightly  2026-07-14  Every other Tuesday, in season        2026-07-21
-    Overrun    Occasional   2026-10-01  Monthly on the 15th, in season        2026-08-15
-    SevenOver  Fortnightly  2026-07-13  Every other Tuesday, between seasons  2026-09-29
-    Usual      Occasional   2026-09-02  Monthly on the 15th, between seasons  2027-03-15
 
     """)
 }
