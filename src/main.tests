@@ -2,6 +2,7 @@
 // helpers, and the tests of the commands themselves. end_to_end/ has a file for each other subject.
 import glue
 import server/scenarios { CommandResult, run_command }
+import ./calendar { day, series }
 import ./old_version { OldVersion }
 
 const summer_off = """
@@ -72,6 +73,23 @@ test "a trailer isn't evidence, and a show isn't listed before it posts" with sc
     """)
 }
 
+test "each show that has posted even a trailer is listed, in byte order" with scenarios {
+  feed = [
+    rows("Announced", [day("2026-02-01")], title: "Coming soon"),
+    rows("Not Yet", series("2026-02-10", 3).reversed()),
+    rows("Tides", series("2026-01-05", 8).reversed()),
+    rows("birds", series("2026-01-05", 3).reversed()),
+  ]
+
+  expect_report_of_rows("labels --on 2026-02-09", feed, """
+    Show       Old label         Old next    New label          New next
+    Announced  Too few releases  -           Too few releases   -
+    Tides      Weekly            2026-02-16  Weekly on Mondays  2026-02-16
+    birds      Weekly            2026-01-26  Too few releases   -
+
+    """)
+}
+
 test "without --on, an episode of today counts and one of tomorrow doesn't" with scenarios {
   // The simulated clock starts on 2027-03-01.
   input = "show,published,title\nToday,2027-03-01,One\nTomorrow,2027-03-02,One\n"
@@ -87,6 +105,16 @@ test "both versions are scored on the same release days" with scenarios {
     Birds          0          0          0          0          0     0        -        -
     Tides          7          3          2          1          1     2     38.0     31.5
     All shows      7          3          2          1          1     2     38.0     31.5
+
+    {score_key}
+
+    """)
+}
+
+test "feeds with no episodes still have a total" with scenarios {
+  expect_report_of_rows("score --on 2026-02-09", [], """
+    Show       Asked  Old right  Old wrong  New right  New wrong  Both  Old off  New off
+    All shows      0          0          0          0          0     0        -        -
 
     {score_key}
 

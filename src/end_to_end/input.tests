@@ -3,6 +3,12 @@ import server/scenarios { run_command }
 import ../calendar { days_in, series }
 import ../main { expect_report_of_csv, refusal, rows, with_tool }
 
+const weekly_tides = """
+  Show   Old label  Old next    New label          New next
+  Tides  Weekly     2026-02-16  Weekly on Mondays  2026-02-16
+
+  """
+
 test "an invisible space doesn't split a show or hide a column" with scenarios {
   input = [
     "show,published,title,type\u{a0}\n",
@@ -20,12 +26,6 @@ test "an invisible space doesn't split a show or hide a column" with scenarios {
 
     """)
 }
-
-const weekly_tides = """
-  Show   Old label  Old next    New label          New next
-  Tides  Weekly     2026-02-16  Weekly on Mondays  2026-02-16
-
-  """
 
 test "two unused columns may have the same name" with scenarios {
   feed = series("2026-01-05", 6).map(release => "Tides,News,{calendar.date(release)},Ep,Science\n")
@@ -58,6 +58,8 @@ test "a show's name can't control the terminal" with scenarios {
 test "bad input is refused" with scenarios {
   with_tool(() => {
     expect run_command("labels x") == refusal(2, `"x": no such file or folder`)
+    expect run_command("score missing.csv --on 2026-02-09")
+      == refusal(2, `"missing.csv": no such file or folder`)
     expect run_command("labels feeds.csv --on 2026-02-30").exit_code == 2
     expect run_command("labels", input: "show,title\n")
       == refusal(1, "line 1: no column is named published")
@@ -71,6 +73,30 @@ test "an impossible time with no offset is refused with its line" with scenarios
   with_tool(() => {
     expect run_command("labels --on 2026-02-09", input: input)
       == refusal(1, "line 3: expected a date such as 2026-09-07 or 2026-09-07T06:00:00-04:00")
+  })
+}
+
+test "white space is ignored inside a cell's quotes, and refused outside them" with scenarios {
+  input = """
+    show,published,title
+    " Tides ",2026-01-05,One
+    "Tides" ,2026-01-12,Two
+
+    """
+
+  with_tool(() => {
+    expect run_command("labels --on 2026-02-09", input: input) == refusal(
+      1,
+      "there's text after a cell's closing quote, on line 3 (a quote inside a quoted cell has to be doubled)",
+    )
+  })
+}
+
+test "a used column can't be named twice, even in another spelling" with scenarios {
+  input = "show,published,title, Title\nTides,2026-01-05,One,Two\n"
+  with_tool(() => {
+    expect run_command("labels --on 2026-02-09", input: input)
+      == refusal(1, "two columns have the same name, on line 1")
   })
 }
 

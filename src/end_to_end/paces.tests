@@ -113,6 +113,24 @@ test "six release days make a show monthly, whatever it was, and five don't" wit
     """)
 }
 
+test "three releases on another weekday drop the old one, and six set the new one" with scenarios {
+  shows = [
+    ("Moved 2", series("2026-01-13", 20) + series("2026-06-05", 2)),
+    ("Moved 3", series("2026-01-06", 20) + series("2026-05-29", 3)),
+    ("Moved 5", series("2025-12-23", 20) + series("2026-05-15", 5)),
+    ("Moved 6", series("2025-12-16", 20) + series("2026-05-08", 6)),
+  ]
+
+  expect_report("labels --on 2026-06-12", shows, """
+    Show     Old label  Old next    New label           New next
+    Moved 2  Weekly     2026-06-20  Weekly on Tuesdays  2026-06-16
+    Moved 3  Weekly     2026-06-20  About every 8 days  2026-06-20
+    Moved 5  Weekly     2026-06-20  About every 8 days  2026-06-20
+    Moved 6  Weekly     2026-06-19  Weekly on Fridays   2026-06-19
+
+    """)
+}
+
 test "the scores follow a change of pace, and have no promise from two bursts" with scenarios {
   shows = [("NowWeekly", now_weekly()), ("Festival", festival() + [day("2026-06-27")])]
   expect_report("score --on 2026-06-30", shows, """

@@ -4,6 +4,29 @@ import ../calendar { Day, day, series }
 import ../main { expect_report, expect_report_of_rows, rows, score_key }
 import ../patterns { Pattern, first_and_third_tuesdays, slots, two_dates }
 
+test "a pattern can be any set of weekdays, or fall at the end of the month" with scenarios {
+  (june, friday) = (day("2025-06-01"), day("2026-01-02"))
+  shows = [
+    ("Last Friday", slots(:monthly_on_weekday(:last, :friday), june, 8)),
+    ("Month End", slots(:monthly_on_date(31), june, 8)),
+    ("Thirtieth", slots(:monthly_on_date(30), june, 8)),
+    ("Three Days", slots(:weekly([:monday, :wednesday, :friday]), friday, 15)),
+    ("Weekdays", slots(:weekly([:monday, :tuesday, :wednesday, :thursday, :friday]), friday, 25)),
+    ("Weekends", slots(:weekly([:saturday, :sunday]), friday, 10)),
+  ]
+
+  expect_report("labels --on 2026-02-06", shows, """
+    Show         Old label     Old next    New label                        New next
+    Last Friday  Monthly       2026-03-02  Monthly on the last Friday       2026-02-27
+    Month End    Monthly       2026-03-03  Last day of the month            2026-02-28
+    Thirtieth    Monthly       2026-03-02  Monthly on the 30th              2026-02-28
+    Three Days   Twice a week  2026-02-08  Mondays, Wednesdays and Fridays  2026-02-09
+    Weekdays     Daily         2026-02-07  Every weekday                    2026-02-09
+    Weekends     Twice a week  2026-02-04  Saturdays and Sundays            2026-02-07
+
+    """)
+}
+
 test "twice a month on a weekday is told from every other week" with scenarios {
   thursdays = Pattern.twice_monthly_on_weekday(:second_and_fourth, :thursday)
   shows = [

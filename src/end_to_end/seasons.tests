@@ -81,3 +81,21 @@ test "a season that overran by more than a week goes on, with no return date" wi
 
     """)
 }
+
+test "a return date is withdrawn when it comes, and the premiere starts a season" with scenarios {
+  mondays = ["2025-01-06", "2025-07-07", "2026-01-05"].flat_map(first => series(first, 8))
+  tuesdays = ["2025-01-07", "2025-07-08", "2026-01-06"].flat_map(first => series(first, 8))
+  shows = [
+    ("Back Today", mondays + [day("2026-07-06")]),
+    ("Due Today", mondays),
+    ("Due Tomorrow", tuesdays),
+  ]
+
+  expect_report("labels --on 2026-07-06", shows, """
+    Show          Old label  Old next    New label                            New next
+    Back Today    Monthly    2026-08-07  Weekly on Mondays, in season         2026-07-13
+    Due Today     Weekly     2026-03-02  Weekly on Mondays, between seasons   -
+    Due Tomorrow  Weekly     2026-03-03  Weekly on Tuesdays, between seasons  2026-07-07
+
+    """)
+}
