@@ -1,12 +1,9 @@
 // Finds the pattern that a show's latest release days keep to, if there is one.
 import time { Date }
 import ./calendar { Day, Weekday }
+import ./evidence { days_of_evidence }
 import ./patterns { DatePair, Pattern, WeekOfMonth, WeekPair, Weekdays, is_monthly }
 import ./seasons
-
-const min_release_days = 6
-const min_evidence_days = 21
-const max_evidence_per_gap = 7
 
 // How many of the latest release days to fit. The longest window rides out a few odd weeks, and
 // the shorter ones find a schedule that has changed.
@@ -37,7 +34,7 @@ pub fn find_pattern(days: [Day]) -> Pattern? {
 
   // A twice-a-month show can go for months with every gap a fortnight.
   if pace is :every_few_weeks(2, latest) {
-    run = days.last_items(min_release_days)
+    run = days.last_items(evidence.min_release_days)
     rivals = twice_monthly_patterns_on(latest).filter(rival => run.all(day => rival.has_slot(day)))
 
     // Most fortnightly runs have no rival, and are spared the cost of fitting.
@@ -56,7 +53,7 @@ fn fit_windows(days: [Day]) -> Pattern? {
 
   for size in windows {
     window = days.last_items(size)
-    if not is_enough_evidence(window) { continue }
+    if not evidence.is_enough(window) { continue }
 
     fits = candidates(window).filter_map(pattern => measure(pattern, window))
     convincing = fits.filter(fit => fit.is_convincing(window))
@@ -72,9 +69,9 @@ fn steady_pace(days: [Day]) -> Pattern? {
     days.count(day => pattern.in_any_season().has_slot(day)) >= 6
   }
 
-  if days.size < min_release_days { return none }
+  if days.size < evidence.min_release_days { return none }
 
-  run = days.last_items(min_release_days)
+  run = days.last_items(evidence.min_release_days)
   gap = run[1] - run[0]
   for i in 2..run.size {
     if run[i] - run[i - 1] != gap { return none }
@@ -101,9 +98,9 @@ fn monthly_pace(days: [Day]) -> Pattern? {
 
   proof monthly_run_has_no_other_pace(days)
 
-  if days.size < min_release_days { return none }
+  if days.size < evidence.min_release_days { return none }
 
-  run = days.last_items(min_release_days)
+  run = days.last_items(evidence.min_release_days)
   monthly_patterns_on(run[0]).first_where(pattern => are_in_a_row(run, pattern))
 }
 
@@ -173,28 +170,6 @@ pub spec fn follows_pace(found: Pattern?, days: [Day]) -> Bool {
   } else {
     true
   }
-}
-
-pub fn is_enough_evidence(days: [Day]) -> Bool {
-  claim result == (days.size >= 6 and days_of_evidence(days) >= 21)
-
-  var evidence = 0
-  for i in 1..days.size { evidence += min(days[i] - days[i - 1], max_evidence_per_gap) }
-  days.size >= min_release_days and evidence >= min_evidence_days
-}
-
-// Time off counts for a week at most.
-pub spec fn days_of_evidence(days: [Day]) -> Int {
-  range_list(1, days.size).sum(i => min(days[i] - days[i - 1], 7))
-}
-
-pub proof fn evidence_only_grows(days: [Day], end: Int) {
-  require days.is_sorted() and 0 <= end <= days.size
-  decreases days.size
-
-  claim days_of_evidence(days[..end]) <= days_of_evidence(days)
-
-  if end < days.size { evidence_only_grows(days[..days.size - 1], end) }
 }
 
 pub proof fn monthly_run_is_enough_evidence(days: [Day]) {
@@ -388,7 +363,7 @@ fn missed_between(pattern: Pattern, release: Day, next_release: Day) -> Int {
 
 // Three quarters of the releases have to be on a slot, and three quarters of the slots filled.
 fn Fit.is_convincing(self, days: [Day]) -> Bool {
-  count_on_slots(@pattern.in_any_season(), days) >= min_release_days
+  count_on_slots(@pattern.in_any_season(), days) >= evidence.min_release_days
     and count_on_slots(@pattern, days.last_items(strays_to_drop)) > 0
     and @kept >= 3 * @strays
     and @kept >= 3 * @missed

@@ -1,6 +1,7 @@
 // The labeling that replaces the average gap.
 import ./calendar { Day, Weekday }
 import ./comebacks { Comeback }
+import ./evidence { days_of_evidence }
 import ./fitting
 import ./history { History }
 import ./patterns { Pattern, WeeksApart }
@@ -22,7 +23,7 @@ pub fn forecast(history: History) -> Forecast uses nothing {
   // A show with too little evidence gets no schedule, and no other show is told that it has too
   // little.
   claim (result is :too_little_evidence)
-    == (history.days.size < 6 or fitting.days_of_evidence(history.days) < 21)
+    == (history.days.size < 6 or days_of_evidence(history.days) < 21)
   claim if result is :scheduled(schedule) {
     history.days.count(day => schedule.pattern.in_any_season().has_slot(day)) >= 6
   }
@@ -125,7 +126,7 @@ pub fn forecast(history: History) -> Forecast uses nothing {
 
   proof fitting.monthly_run_is_enough_evidence(history.days)
 
-  if not fitting.is_enough_evidence(history.days) { return :too_little_evidence }
+  if not evidence.is_enough(history.days) { return :too_little_evidence }
   if history.today - history.days[history.days.size - 1] > longest_quiet_days { return :inactive }
   pattern = comebacks.kept_or_fitted(history.days) else {
     rough = rhythms.rough_schedule(history.days, history.today) else return :irregular
@@ -165,8 +166,8 @@ pub proof fn weekly_after_a_break(history: History, comeback: Comeback) {
   filter_all(before, day => day <= days[last])
   prove history.rewound_to(days[last]).days == before
   comebacks.pattern_survives(days, comeback)
-  fitting.evidence_only_grows(days, last + 1)
-  prove fitting.is_enough_evidence(days)
+  evidence.only_grows(days, last + 1)
+  prove evidence.is_enough(days)
 }
 
 // The printed label allows the date beside it, and doesn't say that the show is on a break.
