@@ -1,16 +1,13 @@
 // Finds the pattern that a show's latest release days keep to, if there is one.
-import time { Date }
-import ./calendar { Day, Weekday }
+import ./calendar { Day }
+import ./candidates
 import ./evidence { days_of_evidence }
-import ./patterns { DatePair, Pattern, WeekOfMonth, WeekPair, Weekdays, is_monthly }
+import ./patterns { Pattern, is_monthly }
 import ./seasons
 
 // How many of the latest release days to fit. The longest window rides out a few odd weeks, and
 // the shorter ones find a schedule that has changed.
 const windows: [Size; 3] = [24, 12, 6]
-
-// A pattern is dropped once this many releases in a row have missed it.
-const strays_to_drop = 3
 
 // `days` is in order, with no repeats, here and below.
 pub fn find_pattern(days: [Day]) -> Pattern? {
@@ -35,7 +32,8 @@ pub fn find_pattern(days: [Day]) -> Pattern? {
   // A twice-a-month show can go for months with every gap a fortnight.
   if pace is :every_few_weeks(2, latest) {
     run = days.last_items(evidence.min_release_days)
-    rivals = twice_monthly_patterns_on(latest).filter(rival => run.all(day => rival.has_slot(day)))
+    rivals = candidates.twice_monthly_patterns_on(latest)
+      .filter(rival => run.all(day => rival.has_slot(day)))
 
     // Most fortnightly runs have no rival, and are spared the cost of fitting.
     if not rivals.is_empty() and fit_windows(days) is some(fitted) and rivals.has(fitted) {
@@ -55,7 +53,7 @@ fn fit_windows(days: [Day]) -> Pattern? {
     window = days.last_items(size)
     if not evidence.is_enough(window) { continue }
 
-    fits = candidates(window).filter_map(pattern => measure(pattern, window))
+    fits = candidates.for_window(window).filter_map(pattern => measure(pattern, window))
     convincing = fits.filter(fit => fit.is_convincing(window))
     if convincing.max_by(fit => fit.accuracy()) is some(best) { return best.pattern }
   }
@@ -101,7 +99,7 @@ fn monthly_pace(days: [Day]) -> Pattern? {
   if days.size < evidence.min_release_days { return none }
 
   run = days.last_items(evidence.min_release_days)
-  monthly_patterns_on(run[0]).first_where(pattern => are_in_a_row(run, pattern))
+  candidates.monthly_patterns_on(run[0]).first_where(pattern => are_in_a_row(run, pattern))
 }
 
 // Returns whether each day but the first is the pattern's next after the one before.
@@ -182,119 +180,6 @@ pub proof fn monthly_run_is_enough_evidence(days: [Day]) {
   monthly_run_has_no_other_pace(days)
 }
 
-// Of two patterns that fit as well, the earlier in this list wins.
-fn candidates(days: [Day]) -> List<Pattern> {
-  // No monthly pattern is overlooked while one of the latest three releases is on it.
-  claim every pattern: Pattern {
-    if is_monthly(pattern) and days.last_items(3).any(day => pattern.has_slot(day)) {
-      result.has(pattern)
-    }
-  }
-
-  // Nor is a twice-a-month one.
-  claim every pattern: Pattern {
-    if pattern.is_twice_monthly() and days.last_items(3).any(day => pattern.has_slot(day)) {
-      result.has(pattern)
-    }
-  }
-
-  var found = List<Pattern>()
-  if usual_weekdays(days) is some(weekdays) { found.push(:weekly(weekdays)) }
-
-  // Only patterns that one of these days is on can last, so no others need trying.
-  for day in reverse days.last_items(strays_to_drop) {
-    found.push(:every_few_weeks(2, day))
-    for pattern in monthly_patterns_on(day) { found.push_unique(pattern) }
-  }
-
-  found + rarer_candidates(days.last_items(strays_to_drop))
-}
-
-// These lose a tie to any other pattern, whichever release they're on.
-fn rarer_candidates(latest: [Day]) -> List<Pattern> {
-  claim every pattern: Pattern {
-    if pattern.is_twice_monthly() and latest.any(day => pattern.has_slot(day)) {
-      result.has(pattern)
-    }
-  }
-
-  var found = List<Pattern>()
-  for day in reverse latest {
-    found.push(:every_few_weeks(3, day))
-    found.push(:every_few_weeks(4, day))
-    for pattern in twice_monthly_patterns_on(day) { found.push_unique(pattern) }
-  }
-
-  found
-}
-
-fn monthly_patterns_on(day: Day) -> List<Pattern> {
-  claim every pattern: Pattern {
-    if is_monthly(pattern) and pattern.has_slot(day) { result.has(pattern) }
-  }
-
-  claim every pattern in result { is_monthly(pattern) and pattern.has_slot(day) }
-
-  var found = List<Pattern>()
-
-  // A short month's last day also stands for the dates that the month lacks.
-  for number in calendar.date(day).day..32 {
-    if not Pattern.monthly_on_date(number).has_slot(day) { break }
-    found.push(:monthly_on_date(number))
-  }
-
-  for week in WeekOfMonth.all {
-    if week.has(day) { found.push(:monthly_on_weekday(week, calendar.weekday(day))) }
-  }
-
-  found
-}
-
-fn twice_monthly_patterns_on(day: Day) -> List<Pattern> {
-  claim every pattern: Pattern {
-    if pattern.is_twice_monthly() and pattern.has_slot(day) { result.has(pattern) }
-  }
-
-  claim every pattern in result { pattern.is_twice_monthly() }
-
-  var found = List<Pattern>()
-  for weeks in WeekPair.all {
-    pattern = Pattern.twice_monthly_on_weekday(weeks, calendar.weekday(day))
-    if pattern.has_slot(day) { found.push(pattern) }
-  }
-
-  for dates in date_pairs_on(calendar.date(day)) { found.push(:twice_monthly_on_dates(dates)) }
-
-  found
-}
-
-fn date_pairs_on(date: Date) -> List<DatePair> {
-  claim every pair: DatePair {
-    if pair.has(date) { result.has(pair) }
-  }
-
-  var found = List<DatePair>()
-  for earlier in 1..22 {
-    for later in earlier + 10..min(earlier + 20, 31) + 1 {
-      invariant every pair: DatePair {
-        if (pair.earlier, pair.later) < (earlier, later) and pair.has(date) { found.has(pair) }
-      }
-
-      dates = DatePair { earlier, later }
-      if dates.has(date) { found.push(dates) }
-    }
-  }
-
-  found
-}
-
-// Returns the weekdays that were used more than once, and at least half as often as the commonest.
-fn usual_weekdays(days: [Day]) -> Weekdays? {
-  uses = Weekday.all.map(weekday => days.count(day => calendar.weekday(day) == weekday))
-  most = try uses.max()
-  Weekdays.of(Weekday.all.filter(weekday => uses[Int(weekday)] >= max(2, most.ceil_div(2))))
-}
-
 data Fit {
   pattern: Pattern,
   kept: Int = 0,    // release days on a slot
@@ -364,7 +249,7 @@ fn missed_between(pattern: Pattern, release: Day, next_release: Day) -> Int {
 // Three quarters of the releases have to be on a slot, and three quarters of the slots filled.
 fn Fit.is_convincing(self, days: [Day]) -> Bool {
   count_on_slots(@pattern.in_any_season(), days) >= evidence.min_release_days
-    and count_on_slots(@pattern, days.last_items(strays_to_drop)) > 0
+    and count_on_slots(@pattern, days.last_items(candidates.strays_to_drop)) > 0
     and @kept >= 3 * @strays
     and @kept >= 3 * @missed
 }

@@ -1,6 +1,8 @@
 import random
-import ./calendar { day, days_in, series }
-import ./patterns { every_monthly_pattern, every_pattern, on_dates, planned_between, slots }
+import ./calendar { Weekday, day, days_in, series }
+import ./patterns {
+  WeekOfMonth, WeekPair, every_monthly_pattern, every_pattern, on_dates, planned_between, slots,
+}
 
 fn label(days: [Day]) -> Text { find_pattern(days.sorted())?.label() else "none" }
 
