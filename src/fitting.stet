@@ -180,12 +180,24 @@ pub proof fn monthly_run_is_enough_evidence(days: [Day]) {
   monthly_run_has_no_other_pace(days)
 }
 
+// Three quarters of the releases have to be on a slot, and three quarters of the slots filled.
+fn is_three_quarters(hits: Int, misses: Int) -> Bool { hits >= 3 * misses }
+
 data Fit {
   pattern: Pattern,
   kept: Int = 0,    // release days on a slot
   strays: Int = 0,  // other release days
   missed: Int = 0,  // slots with no release
 }
+
+fn Fit.is_convincing(self, days: [Day]) -> Bool {
+  count_on_slots(@pattern.in_any_season(), days) >= evidence.min_release_days
+    and count_on_slots(@pattern, days.last_items(candidates.strays_to_drop)) > 0
+    and is_three_quarters(@kept, @strays)
+    and is_three_quarters(@kept, @missed)
+}
+
+fn Fit.accuracy(self) -> F64 { F64(@kept) / F64(@kept + @strays + @missed) }
 
 // A break counts as one missed slot however long it is, so a summer off costs a weekly show little.
 // It can't be free, or a monthly show would pass for a weekly one with very short seasons.
@@ -195,7 +207,7 @@ fn measure(pattern: Pattern, days: [Day]) -> Fit? {
 
   all_seasons = seasons.split(days, pattern)
   var fit = Fit { pattern, missed: all_seasons.size - 1 }
-  if 3 * fit.missed > days.size { return none }
+  if fit.has_missed_too_many(days) { return none }
 
   for index, season in all_seasons {
     is_latest = index == all_seasons.size - 1
@@ -205,7 +217,7 @@ fn measure(pattern: Pattern, days: [Day]) -> Fit? {
     fit.strays += season.size - kept
     for i in 1..season.size {
       fit.missed += missed_between(followed, season[i - 1], season[i])
-      if 3 * fit.missed > days.size { return none }
+      if fit.has_missed_too_many(days) { return none }
     }
   }
 
@@ -216,11 +228,14 @@ fn has_too_many_strays(pattern: Pattern, days: [Day]) -> Bool {
   var strays = 0
   for day in days {
     if not pattern.has_slot(day) { strays += 1 }
-    if 4 * strays > days.size { return true }
+    if not is_three_quarters(days.size - strays, strays) { return true }
   }
 
   false
 }
+
+// Returns whether too few slots would be filled even if every release were on one.
+fn Fit.has_missed_too_many(self, days: [Day]) -> Bool { not is_three_quarters(days.size, @missed) }
 
 fn count_on_slots(pattern: Pattern, days: [Day]) -> Int { days.count(day => pattern.has_slot(day)) }
 
@@ -245,13 +260,3 @@ fn missed_between(pattern: Pattern, release: Day, next_release: Day) -> Int {
 
   min(missed, 2)
 }
-
-// Three quarters of the releases have to be on a slot, and three quarters of the slots filled.
-fn Fit.is_convincing(self, days: [Day]) -> Bool {
-  count_on_slots(@pattern.in_any_season(), days) >= evidence.min_release_days
-    and count_on_slots(@pattern, days.last_items(candidates.strays_to_drop)) > 0
-    and @kept >= 3 * @strays
-    and @kept >= 3 * @missed
-}
-
-fn Fit.accuracy(self) -> F64 { F64(@kept) / F64(@kept + @strays + @missed) }
