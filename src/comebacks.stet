@@ -1,7 +1,8 @@
 // A weekly show that comes back from a break on its usual day keeps its pattern. Fitting it afresh
 // would hold the break against it, on top of any skipped weeks, late episodes and extras.
 import ./calendar { Day, Weekday }
-import ./fitting
+import ./choosing { choose_pattern, fresh_pattern }
+import ./paces
 import ./patterns { Pattern }
 
 // The positions of three releases on a show's usual day, and of its return on that day.
@@ -25,26 +26,15 @@ pub spec fn Comeback.is_in(self, days: [Day]) -> Bool {
 const max_extras = 2
 
 // `days` is in order, with no repeats, here and below.
-pub fn kept_or_fitted(days: [Day]) -> Pattern? {
-  // A kept pattern has as much evidence behind it as a fitted one.
-  claim if result is some(pattern) {
-    days.count(day => pattern.in_any_season().has_slot(day)) >= 6
-  }
-
-  claim if result is some(pattern) { days.last_items(3).any(day => pattern.has_slot(day)) }
-  claim fitting.follows_pace(result, days)
-  claim if days.is_sorted() { fitting.follows_months(result, days) }
-
-  proof fitting.monthly_run_has_no_other_pace(days)
-
+pub fn kept_pattern(days: [Day]) -> Pattern? {
   weekly = Pattern.weekly([calendar.weekday(try days.last())])
-  if is_kept(days, weekly) { weekly } else { fitting.find_pattern(days) }
+  if is_kept(days, weekly) { weekly } else { none }
 }
 
 fn is_kept(days: [Day], weekly: Pattern) -> Bool {
   require days.size > 0
   claim result == any end in 1..days.size {
-    leads_back_to(days, end, weekly) and fitting.find_pattern(days[..end]) == weekly
+    leads_back_to(days, end, weekly) and fresh_pattern(days[..end]) == weekly
   }
 
   claim if result { days.count(day => weekly.in_any_season().has_slot(day)) >= 6 }
@@ -55,9 +45,7 @@ fn is_kept(days: [Day], weekly: Pattern) -> Bool {
   }
 
   // Nor has one whose latest five gaps would each be a weekly show's break.
-  claim if days.is_sorted()
-      and fitting.ends_with_long_gaps(days)
-      and weekly.shortest_break() == 28 {
+  claim if days.is_sorted() and paces.ends_with_long_gaps(days) and weekly.shortest_break() == 28 {
     not result
   }
 
@@ -65,20 +53,20 @@ fn is_kept(days: [Day], weekly: Pattern) -> Bool {
   var end = days.size
   while end_before_break(days[..end], weekly) is some(earlier) {
     invariant every i in 1..days.size {
-      if fitting.find_pattern(days[..i]) == weekly {
+      if fresh_pattern(days[..i]) == weekly {
         leads_back_to(days, i, weekly) == leads_back_to(days[..end], i, weekly)
       }
     }
 
     end = earlier
-    if fitting.find_pattern(days[..end]) == weekly { return true }
+    if fresh_pattern(days[..end]) == weekly { return true }
   }
 
   false
 }
 
 spec fn has_slowed(days: [Day]) -> Bool {
-  fitting.ends_at_pace(days, 14) or fitting.ends_at_pace(days, 21) or fitting.ends_at_pace(days, 28)
+  paces.ends_at_pace(days, 14) or paces.ends_at_pace(days, 21) or paces.ends_at_pace(days, 28)
 }
 
 // Returns whether one or more comebacks join `days[..end]` to the latest release.
@@ -99,9 +87,7 @@ fn end_before_break(days: [Day], weekly: Pattern) -> Size? {
     result is none
   }
 
-  claim if days.is_sorted()
-      and fitting.ends_with_long_gaps(days)
-      and weekly.shortest_break() == 28 {
+  claim if days.is_sorted() and paces.ends_with_long_gaps(days) and weekly.shortest_break() == 28 {
     result is none
   }
 
@@ -133,9 +119,9 @@ fn end_before_break(days: [Day], weekly: Pattern) -> Size? {
   }
 
   // A monthly show's last weekly gap is more than two extras ago.
-  prove if fitting.ends_with_long_gaps(days) { back == days.size - 1 }
+  prove if paces.ends_with_long_gaps(days) { back == days.size - 1 }
   prove if days.is_sorted() { days[second] <= days[last - 1] }
-  prove if fitting.ends_with_long_gaps(days) and back - last <= 3 {
+  prove if paces.ends_with_long_gaps(days) and back - last <= 3 {
     days[last] - days[last - 1] >= 28
   }
 
@@ -149,7 +135,7 @@ fn end_before_break(days: [Day], weekly: Pattern) -> Size? {
 fn start_of_weekly_run(days: [Day]) -> Size {
   require days.size > 0
   claim result < days.size
-  claim if fitting.ends_with_long_gaps(days) { result == days.size - 1 }
+  claim if paces.ends_with_long_gaps(days) { result == days.size - 1 }
   claim every comeback: Comeback {
     if comeback.is_in(days) { result == comeback.back }
   }
@@ -169,9 +155,9 @@ pub proof fn pattern_survives(days: [Day], comeback: Comeback) {
   spec before = days[..comeback.last + 1]
 
   require days.is_sorted() and comeback.is_in(days)
-  require kept_or_fitted(before) == weekly
+  require choose_pattern(before) == weekly
 
-  claim kept_or_fitted(days) == weekly
+  claim choose_pattern(days) == weekly
 
   prove every i in comeback.back..days.size {
     days[i] == days[comeback.back] + 7 * (i - comeback.back)
@@ -184,4 +170,5 @@ pub proof fn pattern_survives(days: [Day], comeback: Comeback) {
   }
 
   prove is_kept(days, weekly)
+  prove kept_pattern(days) == weekly
 }

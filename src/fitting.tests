@@ -1,10 +1,11 @@
 import random
 import ./calendar { Weekday, day, days_in, series }
+import ./choosing { fresh_pattern }
 import ./patterns {
   WeekOfMonth, WeekPair, every_monthly_pattern, every_pattern, on_dates, planned_between, slots,
 }
 
-fn label(days: [Day]) -> Text { find_pattern(days.sorted())?.label() else "none" }
+fn label(days: [Day]) -> Text { fresh_pattern(days.sorted())?.label() else "none" }
 
 // These are 2026's first Monday, Tuesday and Thursday after New Year's Day.
 const monday = "2026-01-05"
@@ -27,12 +28,12 @@ test "a stray day isn't evidence" {
 test "every set of weekdays is recognized" {
   bits = each(1..128)
   pattern = Pattern.weekly(Weekday.all.filter(weekday => ((bits >> Int(weekday)) & 1) == 1))
-  expect find_pattern(slots(pattern, day(monday), 30)) == pattern
+  expect fresh_pattern(slots(pattern, day(monday), 30)) == pattern
 }
 
 test "every day of the month is recognized, whichever month it is now" {
   pattern = Pattern.monthly_on_date(each(1..32))
-  expect find_pattern(slots(pattern, day(monday), each(12..24))) == pattern
+  expect fresh_pattern(slots(pattern, day(monday), each(12..24))) == pattern
 }
 
 test "one late episode between two short months doesn't cost a show the month's last day" {
@@ -43,18 +44,18 @@ test "one late episode between two short months doesn't cost a show the month's 
 test "February's last day counts for a show on any later date" {
   pattern = Pattern.monthly_on_date(each(28..32))
   days = slots(pattern, day("2025-01-01"), 14) + [day("2026-04-02"), day("2026-05-02")]
-  expect find_pattern(days) == pattern
+  expect fresh_pattern(days) == pattern
 }
 
 test "every weekday of the month is recognized" {
   pattern = Pattern.monthly_on_weekday(each(WeekOfMonth.all), each(Weekday.all))
-  expect find_pattern(slots(pattern, day(monday), each(12..24))) == pattern
+  expect fresh_pattern(slots(pattern, day(monday), each(12..24))) == pattern
 }
 
 test "a fortnightly show may come back in the other week" {
   days = series(tuesday, 8, gap: 14) + series("2026-06-16", each(1..8), gap: 14)
   expect label(days) == "Every other Tuesday"
-  expect find_pattern(days) is some(pattern) and pattern.has_slot(day("2026-06-30"))
+  expect fresh_pattern(days) is some(pattern) and pattern.has_slot(day("2026-06-30"))
 }
 
 test "a three- or four-weekly show may come back in any week, and keeps step with its return" {
@@ -63,7 +64,7 @@ test "a three- or four-weekly show may come back in any week, and keeps step wit
   for size in [4, each(1..8)] {
     back = days[days.size - 1] + 7 * (3 * weeks + each(0..4))
     days.append(List.filled_by(size, i => back + 7 * weeks * i))
-    expect find_pattern(days) == :every_few_weeks(weeks, days[days.size - 1])
+    expect fresh_pattern(days) == :every_few_weeks(weeks, days[days.size - 1])
   }
 }
 
@@ -138,7 +139,7 @@ test "of two patterns with as many releases, the one that was missed less wins" 
 
 test "a tie goes to the pattern of the later release, and then to the fourth week" {
   days = series(tuesday, 8, gap: 14) + days_in(2026, "06-16 06-23")
-  expect find_pattern(days) == :every_few_weeks(2, day("2026-06-23"))
+  expect fresh_pattern(days) == :every_few_weeks(2, day("2026-06-23"))
 
   fourth_and_last = days_in(2026, "02-27 03-27 04-24 06-26 08-28 09-25")
   expect label(fourth_and_last) == "Monthly on the fourth Friday"
@@ -157,7 +158,7 @@ test "six in a row of one monthly pattern are never six in a row of another" {
     days = slots(pattern, day(monday), 28 * 12 + 5)
     for end in 6..=days.size {
       run = days[end - 6..end]
-      expect not runs.has(run) and find_pattern(run) == pattern
+      expect not runs.has(run) and fresh_pattern(run) == pattern
       runs.add(run)
     }
   }
@@ -180,12 +181,12 @@ test "a fortnightly show that slips a week can pass for twice a month, until it 
 test "only a twice-a-month show's own days count toward its six" {
   days = days_in(2026, "03-03 03-10 03-17 04-07 04-21 05-05")
   expect label(days) == "none"
-  expect find_pattern(days + [day("2026-05-19")]) == first_and_third_tuesday
+  expect fresh_pattern(days + [day("2026-05-19")]) == first_and_third_tuesday
 }
 
 fn expect_tie(days: [Day], winner: Pattern, loser: Pattern) {
   expect model_accuracy(loser, days) == model_accuracy(winner, days)
-  expect find_pattern(days) == winner
+  expect fresh_pattern(days) == winner
 }
 
 test "a fortnightly pattern wins a tie with twice a month, even if the latest release is off it" {
@@ -375,7 +376,7 @@ fn untidy_show(edit rng: random.Rng) -> List<Day> {
 }
 
 fn expect_fitted_as_the_rules_say(days: [Day]) {
-  expect find_pattern(days).map(found => as_listed(found)) == model_best(days)
+  expect fresh_pattern(days).map(found => as_listed(found)) == model_best(days)
 }
 
 test "an untidy show is fitted as the rules say" {

@@ -1,9 +1,10 @@
 // The labeling that replaces the average gap.
 import ./calendar { Day, Weekday }
+import ./choosing { choose_pattern }
 import ./comebacks { Comeback }
 import ./evidence { days_of_evidence }
-import ./fitting
 import ./history { History }
+import ./paces
 import ./patterns { Pattern, WeeksApart }
 import ./rhythms { RoughSchedule }
 import ./seasons
@@ -37,23 +38,23 @@ pub fn forecast(history: History) -> Forecast uses nothing {
   }
 
   // Whatever came earlier, an active show's latest six releases set its pace if they're steady.
-  claim if fitting.ends_at_pace(history.days, 7) and result is not :inactive {
+  claim if paces.ends_at_pace(history.days, 7) and result is not :inactive {
     is_weekly_on(result, calendar.weekday(history.days[history.days.size - 1]))
   }
 
   // Six that are a fortnight apart may instead be on a twice-a-month pattern.
   claim every weeks: WeeksApart {
-    if fitting.ends_at_pace(history.days, 7 * weeks) and result is not :inactive {
+    if paces.ends_at_pace(history.days, 7 * weeks) and result is not :inactive {
       result is :scheduled(schedule)
         and (schedule.pattern == :every_few_weeks(weeks, history.days[history.days.size - 1])
-          or (weeks == 2 and fitting.ends_twice_monthly(history.days, schedule.pattern)))
+          or (weeks == 2 and paces.ends_twice_monthly(history.days, schedule.pattern)))
     }
   }
 
   // Six in a row of a monthly pattern make it monthly, on days that suit all six.
   claim every monthly: Pattern {
-    if fitting.ends_monthly(history.days, monthly) and result is not :inactive {
-      result is :scheduled(schedule) and fitting.ends_monthly(history.days, schedule.pattern)
+    if paces.ends_monthly(history.days, monthly) and result is not :inactive {
+      result is :scheduled(schedule) and paces.ends_monthly(history.days, schedule.pattern)
     }
   }
 
@@ -92,7 +93,7 @@ pub fn forecast(history: History) -> Forecast uses nothing {
 
   // A rough schedule never takes the place of a pattern, and every other even show gets one.
   claim if result is not :too_little_evidence | :inactive {
-    match comebacks.kept_or_fitted(history.days) {
+    match choose_pattern(history.days) {
       some(pattern) => result is :scheduled(schedule) and schedule.pattern == pattern
       none if rhythms.has_even_gaps(history.days) => result is :rough(_)
       none => result is :irregular
@@ -124,11 +125,11 @@ pub fn forecast(history: History) -> Forecast uses nothing {
   // Whatever kind of schedule a show has, its date is still to come.
   claim if result.next_day() is some(day) { day > history.today }
 
-  proof fitting.monthly_run_is_enough_evidence(history.days)
+  proof paces.monthly_run_is_enough_evidence(history.days)
 
   if not evidence.is_enough(history.days) { return :too_little_evidence }
   if history.today - history.days[history.days.size - 1] > longest_quiet_days { return :inactive }
-  pattern = comebacks.kept_or_fitted(history.days) else {
+  pattern = choose_pattern(history.days) else {
     rough = rhythms.rough_schedule(history.days, history.today) else return :irregular
     return :rough(rough)
   }

@@ -1,5 +1,6 @@
 import random
 import ./calendar { day, series }
+import ./choosing { fresh_pattern }
 import ./patterns { every_monthly_pattern, every_pattern, slots }
 
 fn summary(days: [Day], today: Str) -> Text {
@@ -26,7 +27,7 @@ test "a kept pattern lasts through later breaks, and ends as any weekly show's d
     days.append(series(back, 3))
   }
 
-  expect fitting.find_pattern(days) is none
+  expect fresh_pattern(days) is none
   expect summary(days, "2026-01-12") == "Weekly on Mondays, in season: 2026-01-19"
   expect summary(days, "2027-01-19") == "Weekly on Mondays, between seasons"
   expect summary(days, "2027-01-20") == "Inactive"
@@ -235,7 +236,7 @@ fn model_patterns(days: [Day]) -> List<Pattern?> {
       and release - days[last] >= 28
       and days[last + 1..index].size <= 2
     is_kept = is_return or (is_kept and release - days[index - 1] == 7)
-    found.push(if is_kept { weekly } else { fitting.find_pattern(days[..index + 1]) })
+    found.push(if is_kept { weekly } else { fresh_pattern(days[..index + 1]) })
   }
 
   found
