@@ -23,6 +23,7 @@ pub fn choose_pattern(days: [Day]) -> Pattern? {
   claim if days.is_sorted() { paces.follows_months(result, days) }
 
   proof paces.monthly_run_has_no_other_pace(days)
+  proof comebacks.slower_show_keeps_nothing(days)
 
   comebacks.kept_pattern(days) else fresh_pattern(days)
 }
