@@ -7,11 +7,12 @@ import io
 import system
 import time { Date }
 import ./calendar { Day }
-import ./feeds { Show }
+import ./feeds
 import ./new_version
 import ./old_version { OldVersion }
 import ./reports
 import ./samples
+import ./shows { Show }
 import ./versions
 
 // Compares a podcast directory's old release schedule labels with new ones.

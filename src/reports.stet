@@ -2,8 +2,8 @@
 import time { Date }
 import unicode { Align }
 import ./calendar { Day }
-import ./feeds { Show }
 import ./scoring { Score, Trial }
+import ./shows { Show }
 import ./versions
 
 pub fn labels(shows: [Show], today: Day) -> Text {

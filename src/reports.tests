@@ -1,6 +1,6 @@
 import ./calendar { day }
-import ./feeds { Episode }
 import ./samples
+import ./shows { Episode }
 
 fn with_episodes(shows: [Show], change: fn([Episode]) -> List<Episode>) -> List<Show> {
   shows.map(show => Show { name: show.name, episodes: change(show.episodes) })

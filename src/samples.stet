@@ -3,7 +3,7 @@
 import random { Rng }
 import time { Date }
 import ./calendar { Day }
-import ./feeds { Episode, Show }
+import ./shows { Episode, Show }
 
 const first_day = Date { year: 2023, month: 1, day: 2 }.day_number()  // a Monday
 const last_day = Date { year: 2026, month: 12, day: 31 }.day_number()

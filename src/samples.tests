@@ -1,4 +1,5 @@
 import ./calendar { day }
+import ./feeds
 import ./scoring
 import ./versions
 

@@ -1,7 +1,7 @@
 import random
-import ./feeds { Episode, Show }
 import ./patterns { Pattern, slots }
 import ./scoring
+import ./shows { Episode, Show }
 
 // Returns up to four seasons on a pattern, with a trailer before each.
 fn regular_episodes(pattern: Pattern, edit rng: random.Rng) -> List<Episode> {
