@@ -57,11 +57,12 @@ pub fn Show.histories(self, today: Day) -> Histories {
     }
   }
 
-  // The four claims above, in the form that the proofs below need.
+  // The four claims above, in the form that the proof below needs.
   claim if succeeds {
     every trailers: List<Trailer> {
       if filter_agrees_with(trailers) {
-        @has_history(result.all, trailers) and @has_regular_history(result.regular, trailers)
+        @has_history(result.all, :with_bonuses, trailers)
+          and @has_history(result.regular, :regular, trailers)
       }
     }
   }
@@ -110,73 +111,46 @@ spec fn filter_agrees_with(trailers: [Trailer]) -> Bool {
   }
 }
 
-spec fn Show.has_history(self, known: History, trailers: [Trailer]) -> Bool {
+// Which episodes count toward each of a show's two histories.
+type Counted = with_bonuses | regular
+
+spec fn Counted.includes(self, episode: Episode) -> Bool {
+  self is :with_bonuses or not episode.is_bonus()
+}
+
+spec fn Show.has_history(self, known: History, counted: Counted, trailers: [Trailer]) -> Bool {
   every day: Day {
-    known.days.has(day) == (day <= known.today and @released_on(day, trailers))
+    known.days.has(day) == (day <= known.today and @released_on(day, counted, trailers))
   }
 }
 
-spec fn Show.released_on(self, day: Day, trailers: [Trailer]) -> Bool {
-  any episode in @episodes {
-    episode.day == day and not is_among(trailers, episode.title, episode.episode_type)
-  }
-}
-
-spec fn Show.has_regular_history(self, known: History, trailers: [Trailer]) -> Bool {
-  every day: Day {
-    known.days.has(day) == (day <= known.today and @released_regular_on(day, trailers))
-  }
-}
-
-spec fn Show.released_regular_on(self, day: Day, trailers: [Trailer]) -> Bool {
+spec fn Show.released_on(self, day: Day, counted: Counted, trailers: [Trailer]) -> Bool {
   any episode in @episodes {
     episode.day == day
-      and not episode.is_bonus()
+      and counted.includes(episode)
       and not is_among(trailers, episode.title, episode.episode_type)
   }
 }
 
-// Adding or removing later rows, repeating a row or reordering a feed doesn't change a history.
-pub proof fn only_the_episodes_so_far_matter(
+// Adding or removing later rows, repeating a row or reordering a feed doesn't change a history. Nor
+// does adding or removing a bonus change the regular one, which the new version gets.
+pub proof fn only_the_counted_episodes_so_far_matter(
   show: Show,
   other: Show,
   known: History,
   other_known: History,
+  counted: Counted,
   trailers: [Trailer],
 ) {
   require known.today == other_known.today
-  require show.has_history(known, trailers) and other.has_history(other_known, trailers)
+  require show.has_history(known, counted, trailers)
+  require other.has_history(other_known, counted, trailers)
   require every episode in show.episodes {
-    episode.day > known.today or other.episodes.has(episode)
+    if episode.day <= known.today and counted.includes(episode) { other.episodes.has(episode) }
   }
 
   require every episode in other.episodes {
-    episode.day > known.today or show.episodes.has(episode)
-  }
-
-  claim known == other_known
-
-  same_members_sorted(known.days, other_known.days, (a, b) => a < b)
-}
-
-// Nor does any of that change the history that the new version gets, and neither does adding or
-// removing a bonus.
-pub proof fn only_the_regular_episodes_matter(
-  show: Show,
-  other: Show,
-  known: History,
-  other_known: History,
-  trailers: [Trailer],
-) {
-  require known.today == other_known.today
-  require show.has_regular_history(known, trailers)
-  require other.has_regular_history(other_known, trailers)
-  require every episode in show.episodes {
-    episode.day > known.today or episode.is_bonus() or other.episodes.has(episode)
-  }
-
-  require every episode in other.episodes {
-    episode.day > known.today or episode.is_bonus() or show.episodes.has(episode)
+    if episode.day <= known.today and counted.includes(episode) { show.episodes.has(episode) }
   }
 
   claim known == other_known
