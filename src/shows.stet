@@ -1,9 +1,9 @@
 // A show's episodes, and the histories that are built from them.
-import unicode
 import ./calendar { Day }
 import ./history { Histories, History }
 import ./old_version { OldVersion }
 
+// The title and the type have no white space around them, since `feeds.parse` trims each cell.
 pub data Episode { day: Day, title: Text, episode_type: Text = "" }
 pub data Show { name: Text, episodes: List<Episode> }
 
@@ -13,7 +13,7 @@ pub fn Show.has_posted_by(self, today: Day) -> Bool {
 }
 
 // Only the type makes a bonus, never the title.
-fn Episode.is_bonus(self) -> Bool { unicode.trim(@episode_type).equals_no_case_ascii("bonus") }
+fn Episode.is_bonus(self) -> Bool { @episode_type.equals_no_case_ascii("bonus") }
 
 // Returns what was known of the show on that day, without its trailers.
 pub fn Show.histories(self, today: Day) -> Histories {

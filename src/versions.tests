@@ -1,4 +1,5 @@
 import random
+import ./feeds
 import ./patterns { Pattern, slots }
 import ./scoring
 import ./shows { Episode, Show }
@@ -46,7 +47,8 @@ test "the new version ignores a bonus, and all else takes it for a full episode"
   bonuses = bonus_episodes(regular, last_day, edit rng)
   as_full = bonuses.map(bonus => Episode { ..bonus, episode_type: "full" })
 
-  marked = Show { name: "Tides", episodes: bonuses + regular }
+  // These go through a feed, as a user's would, which trims the spaces around their types.
+  marked = feeds.parse(feeds.to_csv([Show { name: "Tides", episodes: bonuses + regular }]))[0]
   without = Show { name: "Tides", episodes: regular }
   unmarked = Show { name: "Tides", episodes: regular + as_full }
 
