@@ -37,19 +37,16 @@ pub fn split(days: [Day], pattern: Pattern) -> List<Season> {
   seasons
 }
 
-// A season that runs for longer than this has shown that the show no longer takes regular breaks.
+// A season that runs for longer than this has shown that the show no longer takes yearly breaks.
 const longest_season_days = 365
 
 // Two seasons, or two breaks, are alike if their lengths differ by no more than this.
-const tolerance_days = 7
+const length_tolerance_days = 7
+
+// A release that's off its slot by no more than this may still be a premiere.
+const premiere_tolerance_days = 7
 
 const min_season_releases = 3
-
-data Span { first: Day, last: Day, releases: Size }
-
-fn Span.length(self) -> Int { @last - @first }
-
-fn are_alike(length: Int, other: Int) -> Bool { (length - other).abs() <= tolerance_days }
 
 // What a show's seasons say about where it is now.
 pub data Outlook { has_seasons: Bool, is_on_break: Bool, back_on: Day? }
@@ -72,13 +69,29 @@ pub fn outlook(days: [Day], pattern: Pattern, today: Day) -> Outlook {
     }
   }
 
+  spans = season_spans(days, pattern)
+  current = spans.last() else panic("a season has a day on the pattern")
+  has_gone_quiet = today - current.last >= pattern.shortest_break()
+  found = latest_cycle(spans)
+  if found is some(cycle) and cycle.repeats() and cycle.ended_as_usual(pattern, has_gone_quiet) {
+    Outlook { has_seasons: true, is_on_break: true, back_on: cycle.return_day(pattern, today) }
+  } else {
+    Outlook { has_seasons: found is not none, is_on_break: has_gone_quiet, back_on: none }
+  }
+}
+
+// A season, without any extra that came before its premiere.
+data Span { first: Day, last: Day, releases: Size }
+
+fn Span.length(self) -> Int { @last - @first }
+
+fn season_spans(days: [Day], pattern: Pattern) -> List<Span> {
   seasons = split(days, pattern)
   spans =
     seasons.filter(season => not is_extra(season, pattern)).map(season => span(season, pattern))
-  current = spans.last() else panic("a season has a day on the pattern")
 
   // Only an extra can come after the current season.
-  prove if days.is_sorted() {
+  prove if days.is_sorted() and spans.last() is some(current) {
     every season in seasons {
       if not is_extra(season, pattern) {
         every day in season { day <= current.last }
@@ -86,23 +99,12 @@ pub fn outlook(days: [Day], pattern: Pattern, today: Day) -> Outlook {
     }
   }
 
-  has_gone_quiet = today - current.last >= pattern.shortest_break()
-  without_seasons = Outlook { has_seasons: false, is_on_break: has_gone_quiet, back_on: none }
+  spans
+}
 
-  [earlier, previous, _] = spans.last_items(3) else return without_seasons
-  if min(earlier.releases, previous.releases) < min_season_releases { return without_seasons }
-  if current.length() > longest_season_days { return without_seasons }
-
-  is_regular = are_alike(earlier.length(), previous.length())
-    and are_alike(previous.first - earlier.last, current.first - previous.last)
-  ended_as_usual = is_regular
-    and (is_at_finale(current, previous, pattern)
-      or (has_gone_quiet and are_alike(current.length(), previous.length())))
-  if not ended_as_usual { return Outlook { ..without_seasons, has_seasons: true } }
-
-  premiere = a_season_later(current.first, previous, current, pattern.in_any_season())
-  back_on = if premiere is some(day) and day > today { premiere } else { none }
-  Outlook { has_seasons: true, is_on_break: true, back_on }
+fn span(season: Season, pattern: Pattern) -> Span {
+  start = if starts_with_extra(season, pattern) { 1 } else { 0 }
+  Span { first: season[start], last: season[season.size - 1], releases: season.size - start }
 }
 
 // A lone episode in the middle of a break doesn't start a season, unless it's on the usual day.
@@ -128,34 +130,57 @@ fn may_be_premiere(release: Day, second: Day, pattern: Pattern) -> Bool {
   }
 
   followed.slot_near(release) is some(due)
-    and (release - due).abs() <= tolerance_days
+    and (release - due).abs() <= premiere_tolerance_days
     and followed.slot_after(due) == second
 }
 
-fn span(season: Season, pattern: Pattern) -> Span {
-  start = if starts_with_extra(season, pattern) { 1 } else { 0 }
-  Span { first: season[start], last: season[season.size - 1], releases: season.size - start }
+// A show's latest three seasons.
+data Cycle { earlier: Span, previous: Span, current: Span }
+
+// Returns none unless the show has seasons.
+fn latest_cycle(spans: [Span]) -> Cycle? {
+  [earlier, previous, current] = spans.last_items(3) else return none
+  if min(earlier.releases, previous.releases) < min_season_releases { return none }
+  if current.length() > longest_season_days { return none }
+
+  Cycle { earlier, previous, current }
 }
 
-// Returns whether the latest release is the expected finale. A late one has to come before the next
-// slot, and leave the season about as long as the previous one.
-fn is_at_finale(current: Span, previous: Span, pattern: Pattern) -> Bool {
-  finale = a_season_later(previous.last, previous, current, pattern) else return false
+// Returns whether the two finished seasons were alike, and so were the breaks after them.
+fn Cycle.repeats(self) -> Bool {
+  are_alike(@earlier.length(), @previous.length())
+    and are_alike(@previous.first - @earlier.last, @current.first - @previous.last)
+}
+
+fn are_alike(length: Int, other: Int) -> Bool { (length - other).abs() <= length_tolerance_days }
+
+// A season has ended as usual if its latest release is on the day of its expected finale. So has
+// one that's about as long as the previous one, if its finale was late or the show has gone quiet.
+fn Cycle.ended_as_usual(self, pattern: Pattern, has_gone_quiet: Bool) -> Bool {
+  is_usual_length = are_alike(@current.length(), @previous.length())
+  if is_usual_length and has_gone_quiet { return true }
+
+  finale = @a_season_later(@previous.last, pattern) else return false
   following = pattern.slot_after(finale) else return false
-  current.last == finale
-    or (finale < current.last < following and are_alike(current.length(), previous.length()))
+  @current.last == finale or (is_usual_length and finale < @current.last < following)
+}
+
+// Returns the day of the next premiere, until that day comes.
+fn Cycle.return_day(self, pattern: Pattern, today: Day) -> Day? {
+  premiere = try @a_season_later(@current.first, pattern.in_any_season())
+  if premiere > today { premiere } else { none }
 }
 
 // Returns the slot that's as far after the current premiere as `day` was after the previous one.
-fn a_season_later(day: Day, previous: Span, current: Span, pattern: Pattern) -> Day? {
+fn Cycle.a_season_later(self, day: Day, pattern: Pattern) -> Day? {
   claim if result is some(slot) { pattern.has_slot(slot) }
 
   if not pattern.is_twice_monthly() {
-    return pattern.slot_near(current.first + (day - previous.first))
+    return pattern.slot_near(@current.first + (day - @previous.first))
   }
 
   // These slots are so close that the calendar's drift can leave the wrong one nearest, so they're
   // counted.
-  slots_apart = (try pattern.slot_number(day)) - (try pattern.slot_number(previous.first))
-  pattern.numbered_slot((try pattern.slot_number(current.first)) + slots_apart)
+  slots_apart = (try pattern.slot_number(day)) - (try pattern.slot_number(@previous.first))
+  pattern.numbered_slot((try pattern.slot_number(@current.first)) + slots_apart)
 }

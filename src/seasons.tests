@@ -149,7 +149,7 @@ test "with any pattern, a return needs a season of the usual length, or one that
     (earlier_finale, previous_finale) = (earlier[earlier.size - 1], previous[previous.size - 1])
     planned = slots(pattern, day("2026-03-01"), 30)
     usual_length = previous_finale - previous[0]
-    is_regular = (earlier_finale - earlier[0] - usual_length).abs() <= 7
+    repeats = (earlier_finale - earlier[0] - usual_length).abs() <= 7
       and ((previous[0] - earlier_finale) - (planned[0] - previous_finale)).abs() <= 7
     due = if pattern.is_twice_monthly() {
       nearest(slots(pattern, previous[0] - 1, 30), previous_finale)
@@ -160,7 +160,7 @@ test "with any pattern, a return needs a season of the usual length, or one that
     for latest in planned[1]..=planned[due + 2] {
       days = earlier + previous + planned.filter(slot => slot < latest) + [latest]
       is_alike = (latest - planned[0] - usual_length).abs() <= 7
-      gets_return = is_regular and (is_alike or latest == planned[due])
+      gets_return = repeats and (is_alike or latest == planned[due])
       is_over = gets_return and planned[due] <= latest < planned[due + 1]
 
       soon = outlook(days, pattern, latest + pattern.shortest_break() - 1)
