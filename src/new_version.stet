@@ -6,7 +6,7 @@ import ./evidence { days_of_evidence }
 import ./history { History }
 import ./paces
 import ./patterns { Pattern, WeeksApart }
-import ./rhythms { RoughSchedule }
+import ./rough_schedules { RoughSchedule }
 import ./seasons
 
 const longest_quiet_days = 365
@@ -14,7 +14,7 @@ const longest_quiet_days = 365
 pub type Forecast =
   | too_little_evidence
   | inactive
-  | irregular
+  | unsteady
   | rough(RoughSchedule)
   | scheduled(Schedule)
 
@@ -95,8 +95,8 @@ pub fn forecast(history: History) -> Forecast uses nothing {
   claim if result is not :too_little_evidence | :inactive {
     match choose_pattern(history.days) {
       some(pattern) => result is :scheduled(schedule) and schedule.pattern == pattern
-      none if rhythms.has_even_gaps(history.days) => result is :rough(_)
-      none => result is :irregular
+      none if rough_schedules.has_even_gaps(history.days) => result is :rough(_)
+      none => result is :unsteady
     }
   }
 
@@ -130,7 +130,7 @@ pub fn forecast(history: History) -> Forecast uses nothing {
   if not evidence.is_enough(history.days) { return :too_little_evidence }
   if history.today - history.days[history.days.size - 1] > longest_quiet_days { return :inactive }
   pattern = choose_pattern(history.days) else {
-    rough = rhythms.rough_schedule(history.days, history.today) else return :irregular
+    rough = rough_schedules.rough_schedule(history.days, history.today) else return :unsteady
     return :rough(rough)
   }
 
@@ -216,7 +216,7 @@ pub proof fn label_says_what_was_found(found: Forecast, label: Text) {
 
 pub fn Forecast.next_day(self) -> Day? {
   match self {
-    :too_little_evidence | :inactive | :irregular => none
+    :too_little_evidence | :inactive | :unsteady => none
     :rough(rough) => rough.next_day
     :scheduled(schedule) => schedule.next_day
   }
@@ -226,19 +226,17 @@ pub fn Forecast.label(self) -> Text {
   match self {
     :too_little_evidence => "Too few releases"
     :inactive => "Inactive"
-    :irregular => "No steady schedule"
-    :rough(rough) => rough.label()
-    :scheduled(schedule) => schedule.label()
+    :unsteady => "No steady schedule"
+    :rough(rough) =>
+      rough.label() + label_ending(has_seasons: false, is_on_break: rough.is_on_break)
+    :scheduled(schedule) =>
+      schedule.pattern.label() + label_ending(schedule.has_seasons, schedule.is_on_break)
   }
 }
 
-fn Schedule.label(self) -> Text {
-  suffix = match (@has_seasons, @is_on_break) {
-    (false, false) => ""
-    (false, true) => ", on a break"
-    (true, false) => ", in season"
-    (true, true) => ", between seasons"
-  }
-
-  "{@pattern.label()}{suffix}"
+table label_ending(has_seasons: Bool, is_on_break: Bool) -> Str {
+  false | false => ""
+  false | true  => ", on a break"
+  true  | false => ", in season"
+  true  | true  => ", between seasons"
 }

@@ -52,7 +52,7 @@ test "a weekly show that returns and goes quiet is on a break" with scenarios {
     """)
 }
 
-test "another weekday, a monthly rhythm or three extras cost a show its label" with scenarios {
+test "another weekday, a monthly pattern or three extras cost a show its label" with scenarios {
   first_mondays = slots(:monthly_on_weekday(:first, :monday), day("2025-05-05"), 17)
   shows = [
     ("Friday", days_in(2026, "{tides} 10-02")),

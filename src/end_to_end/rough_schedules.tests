@@ -6,7 +6,7 @@ import ../patterns { slots }
 
 fn every_ten_days(first: Str, count: Size = 6) -> List<Day> { series(first, count, gap: 10) }
 
-test "a show with a rhythm but no fixed day has a rough schedule" with scenarios {
+test "a show with even gaps but no fixed day has a rough schedule" with scenarios {
   quarters = ["2025-01", "2025-04", "2025-07", "2025-10", "2026-01", "2026-04"]
   shows = [
     ("Any Day", days_in(2026, "05-06 05-14 05-20 05-29 06-03 06-11")),

@@ -48,7 +48,4 @@ pub spec fn has_even_gaps(days: [Day]) -> Bool {
   }
 }
 
-pub fn RoughSchedule.label(self) -> Text {
-  suffix = if @is_on_break { ", on a break" } else { "" }
-  "About every {@days_apart} days{suffix}"
-}
+pub fn RoughSchedule.label(self) -> Text { "About every {@days_apart} days" }
