@@ -63,7 +63,6 @@ pub proof fn weekly_after_a_break(history: History, comeback: Comeback) {
 
   spec last = comeback.last
   spec before = days[..last + 1]
-  prove days.is_sorted()
 
   // Rewinding to that release leaves just the days up to its position.
   prove every i in 0..days.size { (days[i] <= days[last]) == (i <= last) }

@@ -86,6 +86,13 @@ data Span { first: Day, last: Day, releases: Size }
 fn Span.length(self) -> Int { @last - @first }
 
 fn season_spans(days: [Day], pattern: Pattern) -> List<Span> {
+  // No release on the pattern is left out after the current season.
+  claim if days.is_sorted() and result.last() is some(current) {
+    every day in days {
+      if pattern.has_slot(day) { day <= current.last }
+    }
+  }
+
   seasons = split(days, pattern)
   spans =
     seasons.filter(season => not is_extra(season, pattern)).map(season => span(season, pattern))
