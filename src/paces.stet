@@ -47,8 +47,8 @@ fn common_gap(run: [Day]) -> Int? {
 // A twice-a-month show can go for months with every gap a fortnight. It keeps its pattern if that's
 // the one that fits best, and the whole run is on it.
 fn twice_monthly_rival(days: [Day], run: [Day]) -> Pattern? {
-  on_latest = candidates.twice_monthly_patterns_on(run[run.size - 1])
-  rivals = on_latest.filter(rival => run.all(day => rival.has_slot(day)))
+  rivals = candidates.twice_monthly_patterns_on(run[run.size - 1])
+    .filter(rival => run.all(day => rival.has_slot(day)))
 
   // Most fortnightly runs have no rival, and are spared the cost of fitting.
   if rivals.is_empty() { return none }
