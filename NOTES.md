@@ -1,10 +1,13 @@
 # Notes
 
 ## Rules that must always hold
+Rules 1 to 3 bind both versions.
+
 1. A prediction never uses an episode released after the date it was made for.
 2. Several episodes posted on one day count as one release day.
-3. A show with too little evidence gets no promised schedule, and time off counts for a week at
-   most. Every pattern needs the same evidence.
+3. A show with too little evidence gets no promised schedule. The old version needs three release
+   days. The new one needs six that keep to one pattern or rough schedule, whichever it is, and
+   three weeks of releases, toward which each gap counts for seven days at most.
 4. A weekly show that comes back from a break on its usual day is still weekly on that day.
    README.md says which shows that covers. Keeping a label is bound by rules 1 and 3 too.
 5. The new version never promises a date that has passed, or one that contradicts its label.
@@ -30,47 +33,28 @@
 
 ## Other rules
 Both versions:
-- Rules 1 to 3 bind the old version too. It gets every release day, and the new version only those
-  with a regular episode, as README.md says.
-- A release day is the publisher's: the date as the feed writes it, whatever its offset from UTC.
 - A prediction is made for the day on which the listener asks. That day's episodes are known, and
   the prediction is of the first release day after it.
-- Enough evidence is three release days for the old version. For the new one, it's six that keep to
-  one pattern or rough schedule, and three weeks of releases, toward which each gap counts for seven
-  days at most.
 
 The old version:
-- A feed's type of `full`, `bonus` or `trailer` is believed. Otherwise a trailer is known by a title
-  such as "Season 2 Trailer", "Teaser: …" or "Coming soon".
+- Where its filter goes by the title, a trailer has one such as "Season 2 Trailer", "Teaser: …" or
+  "Coming soon".
 - It averages the gaps between the latest six release days. Up to 2 days is Daily, 5 Twice a week,
   10 Weekly, 18 Fortnightly and 45 Monthly, and more is Occasional.
 - It predicts the latest release plus that average, even if that date has passed. The average is
   rounded to whole days, and a half to an even number.
 
-The new version:
-- A pattern is a set of weekdays, one weekday every two, three or four weeks, a date in the month,
-  or a month's first to fourth or last weekday. A twice-a-month pattern is the first and third or
-  the second and fourth of one weekday, or two dates whose numbers differ by 10 to 20. A month
-  that's too short for a date uses its last day, and a label calls the 31st the last day. Any other
-  rhythm, such as every ten days, can only be a rough schedule.
-- If the latest six release days are each exactly a week after the one before, the pattern is weekly
-  on that day, whatever came earlier. At two, three or four weeks each, it has that pace, in step
-  with them. The exception is six that are two weeks apart, and are all on a twice-a-month pattern
-  that fitting gives. That show has the twice-a-month pattern.
-- If they're six in a row of one monthly pattern, the show has that pattern, whatever came earlier.
-  No two can both qualify, since the fourth and last of a weekday differ within any six months.
-- Otherwise, unless a show keeps its pattern by rule 4, it fits the latest 24 release days, or
-  failing that 12, or 6. They have to be enough evidence by themselves. Three quarters of them have
-  to be on the pattern, and three quarters of the pattern's days have to have a release. One gap
-  counts for two missed days at most, and a break for one. The most accurate pattern wins.
-- A show with six release days and three weeks in all, but no pattern, has a rough schedule if each
-  of the five gaps between its latest six release days is at least 5 days, and the longest is less
-  than twice the shortest. Otherwise it's "No steady schedule".
-- A rough schedule is "About every N days", where N is the average of those gaps, to the nearest
-  day. Its next date is the latest release day plus N days, and is withdrawn when that day comes.
-  An overdue show keeps its label.
-- Once it has been quiet for three times N days, it's "About every N days, on a break", with no
-  date. It never has seasons or a return date.
+The new version's patterns:
+- A monthly pattern is a date in the month, or a month's first to fourth or last weekday. A
+  twice-a-month pattern is the first and third or the second and fourth of one weekday, or two dates
+  whose numbers differ by 10 to 20. A month that's too short for a date uses its last day, and a
+  label calls the 31st the last day.
+- Six release days in a row that are two weeks apart make a show fortnightly, unless they're all on
+  a twice-a-month pattern that fitting gives. That show has the twice-a-month pattern.
+- Fitting tries the latest 24 release days, or failing that 12, or 6. They have to meet rule 3 by
+  themselves. Three quarters of them have to be on the pattern, and three quarters of the pattern's
+  days have to have a release. One gap counts for two missed days at most, and a break for one. The
+  most accurate pattern wins.
 - Only one set of weekdays is tried: those used more than once, and at least half as often as the
   commonest.
 - In a tie, weekdays win, and then the pattern that the later release is on. After that the order is
@@ -84,29 +68,23 @@ The new version:
   earlier season is fitted to the weeks that most of its releases are in. In a tie, those are the
   current season's weeks, or else the soonest after them. For any other show, only the pattern's own
   days count.
-- A pattern is dropped after three releases in a row on other days.
-- A break is a gap of at least 14 days for a show with several weekdays, 28 for a weekly one, 42 for
-  a fortnightly or twice-a-month one, 63 for every three weeks, 80 for a monthly one and 84 for
-  every four weeks. A show that has been quiet that long is on a break. A lone episode off the
-  pattern after that doesn't end it, unless it's on the weekday of a show that posts every two,
-  three or four weeks.
+
+The new version's breaks and seasons:
+- Once a show has been quiet for a break, a lone episode off the pattern doesn't end it, unless it's
+  on the weekday of a show that posts every two, three or four weeks.
 - Nor is that episode part of the next season, however soon the show returns on its pattern. The
   exception is one that could be the premiere, early or late: the pattern's nearest day is at most a
   week from it, and the next release is on the pattern's day after that.
-- A show with a pattern has seasons if the two before the current one each had three release days,
-  and the current one hasn't run for over 365 days.
-- If those two seasons were within a week of the same length, and so were their breaks, the current
-  season is expected to end at the same length and the cycle to repeat. Only such a show gets a
-  return date, and only if this season has ended as usual. The date is withdrawn when it comes.
-- It has ended as usual if its latest release is on the very day of its expected finale. So has one
-  whose length is within seven days of the last one's, if that release is after the expected finale
-  and before the pattern's next day, or once it has been quiet for a break. Any other is in season
-  until it has been quiet for a break, and then between seasons with no date.
+- Where a show's seasons and breaks are alike, the current season is expected to be as long as the
+  last, and the cycle to repeat.
+- A season has ended as usual if its latest release is on the very day of its expected finale. So
+  has one whose length is within seven days of the last one's, if that release is after the expected
+  finale and before the pattern's next day, or once it has been quiet for a break. Any other is in
+  season until it has been quiet for a break, and then between seasons with no date.
 - A twice-a-month show's finale is expected as many of the pattern's days after its premiere as last
   season's was, and its return as many after this premiere as this was after the last. A premiere or
   finale off the pattern counts as the pattern's nearest day, or the later of two. Whether lengths
   and breaks match is judged in calendar days.
-- A show with enough releases that has been quiet for over 365 days is "Inactive".
 
 Feeds and reports:
 - Shows are told apart by their exact names, without white space around them, and listed in byte
@@ -115,5 +93,3 @@ Feeds and reports:
 - A header that repeats one of the four used columns is refused.
 - A timestamp with no offset is accepted if it would be with some offset. So a 60th second is
   accepted only where it could be a leap second, at the turn of June or December.
-- One malformed row stops the run, and its line is named.
-- No date after 9999-12-31 is predicted.

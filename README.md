@@ -110,7 +110,8 @@ the first of these that applies. NOTES.md has the finer rules of both.
 If the latest six release days are evenly one, two, three or four weeks apart, or are six in a row
 of a monthly pattern, they set the pattern, whatever came earlier. (Six that are two weeks apart can
 also belong to a twice-a-month show.) Otherwise the pattern is fitted to the latest releases, which
-allows for a few that were late, skipped or extra.
+allows for a few that were late, skipped or extra. It's dropped after three releases in a row on
+other days.
 
 **Breaks and seasons.** A break is a gap of at least 14 days for a show with several weekdays, 28
 for a weekly one, 42 for a fortnightly or twice-a-month one, 63 for every three weeks, 80 for a
