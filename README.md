@@ -97,6 +97,8 @@ the first of these that applies. NOTES.md has the finer rules of both.
 | About every N days | It has a rough schedule, with even gaps but no fixed day. | See below |
 | No steady schedule | It has neither a pattern nor a rough schedule. | None |
 
+Toward those three weeks, each gap between release days counts for seven days at most.
+
 **Patterns.** A show can keep to any of these:
 - It posts on a set of weekdays, as in "Weekly on Mondays", "Tuesdays and Fridays", "Every weekday"
   or "Daily".
@@ -124,7 +126,7 @@ current one hasn't run for over 365 days. The label's ending says where the show
 | Weekly on Mondays | The show has no seasons, and isn't on a break. | The pattern's next day |
 | Weekly on Mondays, on a break | It has no seasons, and has been quiet for a break. | None |
 | Weekly on Mondays, in season | It has seasons, and one is under way. | The pattern's next day |
-| Weekly on Mondays, between seasons | It has seasons, and the latest is over. | Its return, if any |
+| Weekly on Mondays, between seasons | It has seasons, and the latest is over. | A return, if any |
 
 A season is over once the show has been quiet for a break. If the two seasons before it were within
 a week of the same length, and so were their breaks, it's also over as soon as its expected finale
